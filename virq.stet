@@ -1,0 +1,3 @@
+// Holds interrupts for a guest system while its host has taken the processor away.
+
+pub module
