@@ -1,0 +1,63 @@
+fn Bitmaps.first_wanted(self, limit: Size) -> List<Rank> {
+  var found = List<Rank>()
+  @each_wanted(rank => {
+    found.push(rank)
+    found.size < limit
+  })
+
+  found
+}
+
+test "a search finds the most urgent lines first, and stops when it's told to" {
+  var bitmaps = Bitmaps.new(5000)
+  for rank in [4999, 64, 3, 4096] { bitmaps.set_pending(rank, true) }
+  expect bitmaps.first_wanted(9) == [3, 64, 4096, 4999]
+  expect bitmaps.first_wanted(2) == [3, 64]
+}
+
+test "a masked line wants a slot only while it's active" {
+  var bitmaps = Bitmaps.new(1)
+  bitmaps.set_pending(0, true)
+  bitmaps.set_masked(0, true)
+  expect bitmaps.is_pending(0) and not bitmaps.is_wanted(0)
+  bitmaps.set_active(0, true)
+  expect bitmaps.is_wanted(0) and bitmaps.first_active() == 0
+}
+
+// These are on both sides of the edges of banks and summaries.
+const ranks: List<Rank> = [0, 1, 63, 64, 127, 4095, 4096, 8192]
+
+type Pick = Int where 0 <= it < 8
+type Change = pending(Pick, Bool) | active(Pick, Bool) | masked(Pick, Bool)
+
+test "the bitmaps agree with plain lists of flags" (changes: List<Change>) {
+  var bitmaps = Bitmaps.new(8193), pending = [false; 8], active = [false; 8], masked = [false; 8]
+  for change in changes {
+    match change {
+      :pending(pick, is_on) => {
+        bitmaps.set_pending(ranks[pick], is_on)
+        pending[pick] = is_on
+      }
+      :active(pick, is_on) => {
+        bitmaps.set_active(ranks[pick], is_on)
+        active[pick] = is_on
+      }
+      :masked(pick, is_on) => {
+        bitmaps.set_masked(ranks[pick], is_on)
+        masked[pick] = is_on
+      }
+    }
+
+    var wanted = List<Rank>()
+    for pick, rank in ranks {
+      expect bitmaps.is_pending(rank) == pending[pick]
+      expect bitmaps.is_active(rank) == active[pick]
+      expect bitmaps.is_masked(rank) == masked[pick]
+      if active[pick] or (pending[pick] and not masked[pick]) { wanted.push(rank) }
+    }
+
+    expect bitmaps.first_wanted(9) == wanted
+    expect ranks.filter(rank => bitmaps.is_wanted(rank)) == wanted
+    expect bitmaps.first_active() == active.find(true).map(pick => ranks[pick])
+  }
+}
