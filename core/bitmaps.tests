@@ -1,4 +1,4 @@
-fn Bitmaps.first_wanted(self, limit: Size) -> List<Rank> {
+fn Bitmaps.wanted_up_to(self, limit: Size) -> List<Rank> {
   var found = List<Rank>()
   @each_wanted(rank => {
     found.push(rank)
@@ -11,8 +11,8 @@ fn Bitmaps.first_wanted(self, limit: Size) -> List<Rank> {
 test "a search finds the most urgent lines first, and stops when it's told to" {
   var bitmaps = Bitmaps.new(5000)
   for rank in [4999, 64, 3, 4096] { bitmaps.set_pending(rank, true) }
-  expect bitmaps.first_wanted(9) == [3, 64, 4096, 4999]
-  expect bitmaps.first_wanted(2) == [3, 64]
+  expect bitmaps.wanted_up_to(9) == [3, 64, 4096, 4999]
+  expect bitmaps.wanted_up_to(2) == [3, 64]
 }
 
 test "a masked line wants a slot only while it's active" {
@@ -56,8 +56,9 @@ test "the bitmaps agree with plain lists of flags" (changes: List<Change>) {
       if active[pick] or (pending[pick] and not masked[pick]) { wanted.push(rank) }
     }
 
-    expect bitmaps.first_wanted(9) == wanted
+    expect bitmaps.wanted_up_to(9) == wanted
     expect ranks.filter(rank => bitmaps.is_wanted(rank)) == wanted
+    expect bitmaps.first_wanted() == wanted.first()
     expect bitmaps.first_active() == active.find(true).map(pick => ranks[pick])
   }
 }

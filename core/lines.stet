@@ -1,0 +1,29 @@
+// A guest's interrupt lines, and the order of their urgency.
+import ./bitmaps { Rank }
+
+// As on Arm's GIC, 0 is the most urgent.
+pub type Priority = u8
+
+pub data Line { priority: Priority }
+
+pub data RankedLine { number: Size, priority: Priority }
+
+// Sorting the lines once lets every later search for the most urgent be a scan for a set bit.
+pub type Lines { by_rank: List<RankedLine>, rank_by_number: List<Rank> }
+
+pub fn Lines.new(declared: [Line]) -> Lines {
+  var by_rank = List.filled_by(declared.size, number => {
+    RankedLine { number, priority: declared[number].priority }
+  })
+
+  // The sort is stable, so a tie goes to the lower line number.
+  by_rank.sort_by_int(line => Int(line.priority))
+
+  var rank_by_number = List<Rank>.filled(declared.size, 0)
+  for rank, line in by_rank { rank_by_number[line.number] = rank }
+  Lines { by_rank, rank_by_number }
+}
+
+pub fn Lines.rank_of(self, number: Int) -> Rank? { try @rank_by_number.get(number) }
+
+pub fn Lines.at(self, rank: Rank) -> RankedLine { @by_rank[rank] }

@@ -1,0 +1,73 @@
+import ./helpers { handle_all, running_guest }
+
+test "the most urgent interrupt comes first, and a tie goes to the lower line" {
+  var guest = running_guest([30, 10, 255, 10, 0])
+  for line in reverse 0..5 { guest.raise(line) }
+  expect handle_all(edit guest) == [4, 1, 3, 0, 2]
+}
+
+test "only a more urgent priority interrupts a handler" {
+  var guest = running_guest([20, 20, 10])
+  guest.raise(1)
+  expect guest.acknowledge() == 1
+  guest.raise(0)
+  expect guest.acknowledge() is none
+  guest.raise(2)
+  expect guest.acknowledge() == 2
+  expect guest.is_active(1) and guest.is_active(2)
+  expect guest.complete() == 2
+  expect guest.complete() == 1
+  expect handle_all(edit guest) == [0]
+}
+
+test "edges that arrive before the first is taken are delivered as one" {
+  var guest = running_guest([0])
+  guest.raise(0)
+  guest.raise(0)
+  expect handle_all(edit guest) == [0]
+}
+
+test "an edge that arrives during its own handler is delivered afterward" {
+  var guest = running_guest([0])
+  guest.raise(0)
+  expect guest.acknowledge() == 0
+  guest.raise(0)
+  expect guest.acknowledge() is none
+  expect guest.complete() == 0
+  expect handle_all(edit guest) == [0]
+}
+
+test "a masked line stays pending until it's unmasked" {
+  var guest = running_guest([0, 1])
+  guest.mask(0)
+  guest.raise(0)
+  guest.raise(1)
+  expect handle_all(edit guest) == [1]
+  expect guest.is_masked(0) and guest.is_pending(0)
+  guest.unmask(0)
+  expect handle_all(edit guest) == [0]
+}
+
+test "the priority limit holds back its own priority and all that are less urgent" {
+  var guest = running_guest([9, 10, 11])
+  guest.set_priority_limit(10)
+  for line in 0..3 { guest.raise(line) }
+  expect handle_all(edit guest) == [0]
+  guest.set_priority_limit(256)
+  expect handle_all(edit guest) == [1, 2]
+}
+
+test "a line that doesn't exist is refused" {
+  var guest = running_guest([0, 0])
+  line = each(-1, 2, Int.max_value())
+  expect guest.raise(line) fails :no_such_line(_)
+  expect guest.mask(line) fails :no_such_line(_)
+  expect guest.unmask(line) fails :no_such_line(_)
+  expect guest.is_pending(line) fails :no_such_line(_)
+}
+
+test "a guest can't complete an interrupt that it hasn't taken" {
+  var guest = running_guest([0])
+  guest.raise(0)
+  expect guest.complete() fails :nothing_active
+}
