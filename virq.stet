@@ -15,37 +15,68 @@ pub data Config {
   lines: List<Line>,  // A line's number is its position here.
 }
 
+// A runnable guest is waiting for a processor, and one that's asleep is waiting for an interrupt.
+pub type State = running | runnable | asleep
+
+// What an arrival did to its guest.
+pub type Outcome =
+  | held  // Nothing. The guest will see it in its own time.
+  | woke  // The guest was asleep, and the host should now schedule it.
+
 // Why a call was refused. A call that's refused changes nothing.
-pub type Refusal = no_such_line(Int) | nothing_active
+pub type Refusal = no_such_line(Int) | wrong_state(State) | nothing_active
 
 Refusal is Shown {
   fn text(self) -> Text {
     match self {
       :no_such_line(line) => "the guest has no line {line}"
+      :wrong_state(state) => "that can't be done while the guest is {state}"
       :nothing_active => "the guest isn't handling an interrupt"
     }
   }
 }
 
 // The interrupt state of a guest with one processor.
-pub type Guest { lines: Lines, bitmaps: Bitmaps, pub readonly priority_limit: PriorityLimit = 256 }
+pub type Guest {
+  lines: Lines,
+  bitmaps: Bitmaps,
+  pub readonly state: State = :runnable,
+  pub readonly priority_limit: PriorityLimit = 256,
+}
 
 pub fn Guest.new(config: Config) -> Guest {
   Guest { lines: Lines.new(config.lines), bitmaps: Bitmaps.new(config.lines.size) }
 }
 
+// What the host's scheduler does
+
+// Gives a runnable guest the processor.
+pub fn Guest.resume(edit self) fails Refusal {
+  @check_state(:runnable)
+  @state = :running
+}
+
+// Takes the processor away from a running guest. Its pending and active interrupts are kept.
+pub fn Guest.preempt(edit self) fails Refusal {
+  @check_state(:running)
+  @state = :runnable
+}
+
 // What devices do
 
 // Signals an interrupt. If the line is already pending, the two are delivered as one.
-pub fn Guest.raise(edit self, line: Int) fails Refusal {
-  @bitmaps.set_pending(@rank_of(line), true)
+pub fn Guest.raise(edit self, line: Int) -> ignorable Outcome fails Refusal {
+  rank = @rank_of(line)
+  @bitmaps.set_pending(rank, true)
+  @wake_for(rank)
 }
 
-// What the guest does
+// What the guest does while it runs
 
 // Takes the most urgent interrupt and returns its line, which is then active. Returns none if
 // nothing may interrupt the guest now.
-pub fn Guest.acknowledge(edit self) -> Size? {
+pub fn Guest.acknowledge(edit self) -> Size? fails Refusal {
+  @check_state(:running)
   rank = try @deliverable()
   @bitmaps.set_pending(rank, false)
   @bitmaps.set_active(rank, true)
@@ -54,19 +85,37 @@ pub fn Guest.acknowledge(edit self) -> Size? {
 
 // Ends the innermost handler, and returns its line.
 pub fn Guest.complete(edit self) -> Size fails Refusal {
+  @check_state(:running)
+
   // Each handler is more urgent than the one that it interrupted, so there's no need for a stack.
   rank = @bitmaps.first_active() else fail :nothing_active
   @bitmaps.set_active(rank, false)
   @lines.at(rank).number
 }
 
-pub fn Guest.set_priority_limit(edit self, limit: PriorityLimit) { @priority_limit = limit }
+pub fn Guest.set_priority_limit(edit self, limit: PriorityLimit) fails Refusal {
+  @check_state(:running)
+  @priority_limit = limit
+}
+
+// Waits for an interrupt, and returns whether the guest fell asleep. It keeps running if there's
+// already one that it could take.
+pub fn Guest.halt(edit self) -> Bool fails Refusal {
+  @check_state(:running)
+  if @deliverable() is not none { return false }
+  @state = :asleep
+  true
+}
+
+// What either the guest or its host does, in any state
 
 // Holds a line back. It can still become pending, and is delivered once it's unmasked.
 pub fn Guest.mask(edit self, line: Int) fails Refusal { @bitmaps.set_masked(@rank_of(line), true) }
 
-pub fn Guest.unmask(edit self, line: Int) fails Refusal {
-  @bitmaps.set_masked(@rank_of(line), false)
+pub fn Guest.unmask(edit self, line: Int) -> ignorable Outcome fails Refusal {
+  rank = @rank_of(line)
+  @bitmaps.set_masked(rank, false)
+  @wake_for(rank)
 }
 
 // What anyone can read
@@ -83,6 +132,17 @@ pub fn Guest.is_masked(self, line: Int) -> Bool fails Refusal { @bitmaps.is_mask
 
 fn Guest.rank_of(self, line: Int) -> Rank fails Refusal {
   @lines.rank_of(line) else fail :no_such_line(line)
+}
+
+fn Guest.check_state(self, needed: State) fails Refusal {
+  if @state != needed { fail :wrong_state(@state) }
+}
+
+// A sleeping guest had nothing that it could take, so only the line that changed can wake it.
+fn Guest.wake_for(edit self, rank: Rank) -> Outcome {
+  if @state != :asleep or not @bitmaps.is_wanted(rank) or not @can_interrupt(rank) { return :held }
+  @state = :runnable
+  :woke
 }
 
 // The interrupt that the guest would take now. If the most urgent can't be taken, no other can.

@@ -5,7 +5,9 @@ pub fn edge_lines(priorities: [Priority]) -> List<Line> {
 }
 
 pub fn running_guest(priorities: [Priority]) -> Guest {
-  Guest.new(Config { lines: edge_lines(priorities) })
+  var guest = Guest.new(Config { lines: edge_lines(priorities) })
+  guest.resume()
+  guest
 }
 
 // Takes and completes interrupts until there are none left, and returns their lines in order.
