@@ -3,16 +3,22 @@
 pub module
 
 import ./core/bitmaps { Bitmaps, Rank }
+import ./core/exits { Exits }
 import ./core/lines { Lines }
+import ./core/slots { Slots }
 
 pub type Priority = lines.Priority
 pub type Line = lines.Line
+pub type ExitReason = exits.ExitReason
+
+pub type SlotCount = Int where it >= 1
 
 // Only the priorities below the limit get through, so 0 holds back all lines and 256 none.
 pub type PriorityLimit = Int where 0 <= it <= 256
 
 pub data Config {
   lines: List<Line>,  // A line's number is its position here.
+  slot_count: SlotCount = 4,
 }
 
 // A runnable guest is waiting for a processor, and one that's asleep is waiting for an interrupt.
@@ -20,8 +26,12 @@ pub type State = running | runnable | asleep
 
 // What an arrival did to its guest.
 pub type Outcome =
-  | held  // Nothing. The guest will see it in its own time.
-  | woke  // The guest was asleep, and the host should now schedule it.
+  | held    // Nothing. The guest will see it in its own time.
+  | kicked  // The guest was running, and had to exit so that its slots could be loaded again.
+  | woke    // The guest was asleep, and the host should now schedule it.
+
+pub type SlotState = pending | active | active_and_pending
+pub data Slot { line: Size, state: SlotState }
 
 // Why a call was refused. A call that's refused changes nothing.
 pub type Refusal = no_such_line(Int) | wrong_state(State) | nothing_active
@@ -40,26 +50,33 @@ Refusal is Shown {
 pub type Guest {
   lines: Lines,
   bitmaps: Bitmaps,
+  slots: Slots,
+  exits: Exits = Exits.new(),
   pub readonly state: State = :runnable,
   pub readonly priority_limit: PriorityLimit = 256,
 }
 
 pub fn Guest.new(config: Config) -> Guest {
-  Guest { lines: Lines.new(config.lines), bitmaps: Bitmaps.new(config.lines.size) }
+  Guest {
+    lines: Lines.new(config.lines),
+    bitmaps: Bitmaps.new(config.lines.size),
+    slots: Slots.new(min(config.slot_count, config.lines.size)),
+  }
 }
 
 // What the host's scheduler does
 
-// Gives a runnable guest the processor.
+// Gives a runnable guest the processor, with its most urgent interrupts in the slots.
 pub fn Guest.resume(edit self) fails Refusal {
   @check_state(:runnable)
+  @slots.load(@bitmaps)
   @state = :running
 }
 
 // Takes the processor away from a running guest. Its pending and active interrupts are kept.
 pub fn Guest.preempt(edit self) fails Refusal {
   @check_state(:running)
-  @state = :runnable
+  @deschedule(:preemption, :runnable)
 }
 
 // What devices do
@@ -67,8 +84,9 @@ pub fn Guest.preempt(edit self) fails Refusal {
 // Signals an interrupt. If the line is already pending, the two are delivered as one.
 pub fn Guest.raise(edit self, line: Int) -> ignorable Outcome fails Refusal {
   rank = @rank_of(line)
+  if @bitmaps.is_pending(rank) { return :held }
   @bitmaps.set_pending(rank, true)
-  @wake_for(rank)
+  if @state == :running { @kick_for(rank) } else { @wake_for(rank) }
 }
 
 // What the guest does while it runs
@@ -90,9 +108,11 @@ pub fn Guest.complete(edit self) -> Size fails Refusal {
   // Each handler is more urgent than the one that it interrupted, so there's no need for a stack.
   rank = @bitmaps.first_active() else fail :nothing_active
   @bitmaps.set_active(rank, false)
+  if @release_slot(rank) is some(reason) { @exit_and_reload(reason) }
   @lines.at(rank).number
 }
 
+// The hardware applies the limit to what's in the slots, so changing it takes no exit.
 pub fn Guest.set_priority_limit(edit self, limit: PriorityLimit) fails Refusal {
   @check_state(:running)
   @priority_limit = limit
@@ -103,19 +123,24 @@ pub fn Guest.set_priority_limit(edit self, limit: PriorityLimit) fails Refusal {
 pub fn Guest.halt(edit self) -> Bool fails Refusal {
   @check_state(:running)
   if @deliverable() is not none { return false }
-  @state = :asleep
+  @deschedule(:halt, :asleep)
   true
 }
 
 // What either the guest or its host does, in any state
 
 // Holds a line back. It can still become pending, and is delivered once it's unmasked.
-pub fn Guest.mask(edit self, line: Int) fails Refusal { @bitmaps.set_masked(@rank_of(line), true) }
+pub fn Guest.mask(edit self, line: Int) fails Refusal {
+  @bitmaps.set_masked(@rank_of(line), true)
+  if @state == :running { @exit_and_reload(:mask_change) }
+}
 
 pub fn Guest.unmask(edit self, line: Int) -> ignorable Outcome fails Refusal {
   rank = @rank_of(line)
   @bitmaps.set_masked(rank, false)
-  @wake_for(rank)
+  if @state != :running { return @wake_for(rank) }
+  @exit_and_reload(:mask_change)
+  :kicked
 }
 
 // What anyone can read
@@ -127,6 +152,16 @@ pub fn Guest.is_pending(self, line: Int) -> Bool fails Refusal {
 pub fn Guest.is_active(self, line: Int) -> Bool fails Refusal { @bitmaps.is_active(@rank_of(line)) }
 
 pub fn Guest.is_masked(self, line: Int) -> Bool fails Refusal { @bitmaps.is_masked(@rank_of(line)) }
+
+// What's in the slots, most urgent first. They're empty unless the guest is running.
+pub fn Guest.loaded_slots(self) -> List<Slot> {
+  @slots.in_use().map(rank => Slot { line: @lines.at(rank).number, state: @slot_state(rank) })
+}
+
+// How often the guest has stopped for one reason, so that its host could work.
+pub fn Guest.exit_count(self, reason: ExitReason) -> Int { @exits.count(reason) }
+
+pub fn Guest.total_exits(self) -> Int { @exits.total() }
 
 // The rules that those calls share
 
@@ -145,9 +180,43 @@ fn Guest.wake_for(edit self, rank: Rank) -> Outcome {
   :woke
 }
 
-// The interrupt that the guest would take now. If the most urgent can't be taken, no other can.
+// Stops a running guest for a line that has just become pending, unless there's no need.
+fn Guest.kick_for(edit self, rank: Rank) -> Outcome {
+  if @bitmaps.is_masked(rank) or @slots.can_wait(rank) { return :held }
+  @exit_and_reload(:arrival)
+  :kicked
+}
+
+// Gives up the slot of a line that has just been completed, unless the line is due again. Returns
+// the reason if the host has to step in.
+fn Guest.release_slot(edit self, rank: Rank) -> ExitReason? {
+  position = @slots.in_use().find(rank) else return :unslotted_completion
+  if not @bitmaps.is_wanted(rank) { @slots.free(position) }
+  if @slots.needs_refill() { :refill } else { none }
+}
+
+// An exit that the host deals with at once, so that the guest keeps the processor.
+fn Guest.exit_and_reload(edit self, reason: ExitReason) {
+  @exits.add(reason)
+  @slots.load(@bitmaps)
+}
+
+fn Guest.deschedule(edit self, reason: ExitReason, state: State) {
+  @exits.add(reason)
+  @slots.clear()
+  @state = state
+}
+
+fn Guest.slot_state(self, rank: Rank) -> SlotState {
+  if not @bitmaps.is_active(rank) { return :pending }
+  is_due_again = @bitmaps.is_pending(rank) and not @bitmaps.is_masked(rank)
+  if is_due_again { :active_and_pending } else { :active }
+}
+
+// The interrupt that a running guest would take now. If the most urgent can't be taken, no other
+// can.
 fn Guest.deliverable(self) -> Rank? {
-  rank = try @bitmaps.first_wanted()
+  rank = try @slots.in_use().first()
   if @can_interrupt(rank) { rank } else { none }
 }
 

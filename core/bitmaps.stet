@@ -66,16 +66,6 @@ pub fn Bitmaps.first_active(self) -> Rank? {
   none
 }
 
-pub fn Bitmaps.first_wanted(self) -> Rank? {
-  var first: Rank? = none
-  @each_wanted(rank => {
-    first = rank
-    false
-  })
-
-  first
-}
-
 // Visits the lines that want a slot, most urgent first, for as long as `visit` returns true.
 pub inline fn Bitmaps.each_wanted(self, visit: fn(Rank) -> Bool) {
   for group, summary in @summaries {

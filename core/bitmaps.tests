@@ -58,7 +58,6 @@ test "the bitmaps agree with plain lists of flags" (changes: List<Change>) {
 
     expect bitmaps.wanted_up_to(9) == wanted
     expect ranks.filter(rank => bitmaps.is_wanted(rank)) == wanted
-    expect bitmaps.first_wanted() == wanted.first()
     expect bitmaps.first_active() == active.find(true).map(pick => ranks[pick])
   }
 }

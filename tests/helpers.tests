@@ -1,14 +1,16 @@
-import virq { Config, Guest, Line, Priority }
+import virq { Config, Guest, Line, Priority, SlotCount }
 
 pub fn edge_lines(priorities: [Priority]) -> List<Line> {
   priorities.map(priority => Line { priority })
 }
 
-pub fn running_guest(priorities: [Priority]) -> Guest {
-  var guest = Guest.new(Config { lines: edge_lines(priorities) })
+pub fn running_guest(priorities: [Priority], slot_count: SlotCount = 4) -> Guest {
+  var guest = Guest.new(Config { lines: edge_lines(priorities), slot_count })
   guest.resume()
   guest
 }
+
+pub fn lines_in_slots(guest: Guest) -> List<Size> { guest.loaded_slots().map(slot => slot.line) }
 
 // Takes and completes interrupts until there are none left, and returns their lines in order.
 pub fn handle_all(edit guest: Guest) -> List<Size> {

@@ -1,0 +1,19 @@
+// Why a running guest stopped so that its host could work, and how often.
+
+pub type ExitReason =
+  | arrival               // An interrupt arrived that couldn't wait for a refill.
+  | refill                // The guest emptied its slots while more interrupts were waiting.
+  | unslotted_completion  // The guest completed an interrupt that had lost its slot.
+  | mask_change
+  | halt
+  | preemption
+
+pub type Exits { counts: [Int; ExitReason.all.size] = [0; ExitReason.all.size] }
+
+pub fn Exits.new() -> Exits { Exits {} }
+
+pub fn Exits.count(self, reason: ExitReason) -> Int { @counts[Int(reason)] }
+
+pub fn Exits.total(self) -> Int { @counts.sum() }
+
+pub fn Exits.add(edit self, reason: ExitReason) { @counts[Int(reason)] += 1 }
