@@ -8,6 +8,7 @@ import ./core/lines { Lines }
 import ./core/slots { Slots }
 
 pub type Priority = lines.Priority
+pub type Trigger = lines.Trigger
 pub type Line = lines.Line
 pub type ExitReason = exits.ExitReason
 
@@ -81,12 +82,22 @@ pub fn Guest.preempt(edit self) fails Refusal {
 
 // What devices do
 
-// Signals an interrupt. If the line is already pending, the two are delivered as one.
+// Signals an edge line, or asserts a level line. If it's already pending, the two are delivered as
+// one.
 pub fn Guest.raise(edit self, line: Int) -> ignorable Outcome fails Refusal {
   rank = @rank_of(line)
   if @bitmaps.is_pending(rank) { return :held }
   @bitmaps.set_pending(rank, true)
   if @state == :running { @kick_for(rank) } else { @wake_for(rank) }
+}
+
+// Stops asserting a level line, which withdraws its interrupt if the guest hasn't taken it yet. An
+// edge can't be taken back, so this does nothing to an edge line.
+pub fn Guest.lower(edit self, line: Int) fails Refusal {
+  rank = @rank_of(line)
+  if not @is_level(rank) { return }
+  @bitmaps.set_pending(rank, false)
+  if not @bitmaps.is_active(rank) and @slots.in_use().has(rank) { @exit_and_reload(:withdrawal) }
 }
 
 // What the guest does while it runs
@@ -96,12 +107,13 @@ pub fn Guest.raise(edit self, line: Int) -> ignorable Outcome fails Refusal {
 pub fn Guest.acknowledge(edit self) -> Size? fails Refusal {
   @check_state(:running)
   rank = try @deliverable()
-  @bitmaps.set_pending(rank, false)
+  if not @is_level(rank) { @bitmaps.set_pending(rank, false) }
   @bitmaps.set_active(rank, true)
   @lines.at(rank).number
 }
 
-// Ends the innermost handler, and returns its line.
+// Ends the innermost handler, and returns its line. A level line that's still asserted will be
+// delivered again.
 pub fn Guest.complete(edit self) -> Size fails Refusal {
   @check_state(:running)
 
@@ -169,6 +181,11 @@ fn Guest.rank_of(self, line: Int) -> Rank fails Refusal {
   @lines.rank_of(line) else fail :no_such_line(line)
 }
 
+fn Guest.is_level(self, rank: Rank) -> Bool { @lines.at(rank).trigger == :level }
+
+// Whether a line waits for its handler to end before the host looks at it again.
+fn Guest.awaits_resample(self, rank: Rank) -> Bool { @is_level(rank) and @bitmaps.is_active(rank) }
+
 fn Guest.check_state(self, needed: State) fails Refusal {
   if @state != needed { fail :wrong_state(@state) }
 }
@@ -182,7 +199,7 @@ fn Guest.wake_for(edit self, rank: Rank) -> Outcome {
 
 // Stops a running guest for a line that has just become pending, unless there's no need.
 fn Guest.kick_for(edit self, rank: Rank) -> Outcome {
-  if @bitmaps.is_masked(rank) or @slots.can_wait(rank) { return :held }
+  if @bitmaps.is_masked(rank) or @awaits_resample(rank) or @slots.can_wait(rank) { return :held }
   @exit_and_reload(:arrival)
   :kicked
 }
@@ -190,6 +207,7 @@ fn Guest.kick_for(edit self, rank: Rank) -> Outcome {
 // Gives up the slot of a line that has just been completed, unless the line is due again. Returns
 // the reason if the host has to step in.
 fn Guest.release_slot(edit self, rank: Rank) -> ExitReason? {
+  if @is_level(rank) { return :resample }
   position = @slots.in_use().find(rank) else return :unslotted_completion
   if not @bitmaps.is_wanted(rank) { @slots.free(position) }
   if @slots.needs_refill() { :refill } else { none }
@@ -209,8 +227,8 @@ fn Guest.deschedule(edit self, reason: ExitReason, state: State) {
 
 fn Guest.slot_state(self, rank: Rank) -> SlotState {
   if not @bitmaps.is_active(rank) { return :pending }
-  is_due_again = @bitmaps.is_pending(rank) and not @bitmaps.is_masked(rank)
-  if is_due_again { :active_and_pending } else { :active }
+  if @awaits_resample(rank) or @bitmaps.is_masked(rank) { return :active }
+  if @bitmaps.is_pending(rank) { :active_and_pending } else { :active }
 }
 
 // The interrupt that a running guest would take now. If the most urgent can't be taken, no other

@@ -4,6 +4,8 @@ pub type ExitReason =
   | arrival               // An interrupt arrived that couldn't wait for a refill.
   | refill                // The guest emptied its slots while more interrupts were waiting.
   | unslotted_completion  // The guest completed an interrupt that had lost its slot.
+  | resample              // The guest completed a level line, which the host has to look at again.
+  | withdrawal            // A level line was lowered while it was pending in a slot.
   | mask_change
   | halt
   | preemption

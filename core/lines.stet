@@ -4,16 +4,20 @@ import ./bitmaps { Rank }
 // As on Arm's GIC, 0 is the most urgent.
 pub type Priority = u8
 
-pub data Line { priority: Priority }
+// An edge line signals an event, which is pending until the guest takes it. A level line is pending
+// for as long as its device asserts it, even while the guest is handling it.
+pub type Trigger = edge | level
 
-pub data RankedLine { number: Size, priority: Priority }
+pub data Line { priority: Priority, trigger: Trigger = :edge }
+
+pub data RankedLine { number: Size, priority: Priority, trigger: Trigger }
 
 // Sorting the lines once lets every later search for the most urgent be a scan for a set bit.
 pub type Lines { by_rank: List<RankedLine>, rank_by_number: List<Rank> }
 
 pub fn Lines.new(declared: [Line]) -> Lines {
   var by_rank = List.filled_by(declared.size, number => {
-    RankedLine { number, priority: declared[number].priority }
+    RankedLine { number, priority: declared[number].priority, trigger: declared[number].trigger }
   })
 
   // The sort is stable, so a tie goes to the lower line number.

@@ -5,7 +5,11 @@ pub fn edge_lines(priorities: [Priority]) -> List<Line> {
 }
 
 pub fn running_guest(priorities: [Priority], slot_count: SlotCount = 4) -> Guest {
-  var guest = Guest.new(Config { lines: edge_lines(priorities), slot_count })
+  started(Config { lines: edge_lines(priorities), slot_count })
+}
+
+pub fn started(config: Config) -> Guest {
+  var guest = Guest.new(config)
   guest.resume()
   guest
 }
