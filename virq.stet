@@ -6,20 +6,44 @@ import ./core/bitmaps { Bitmaps, Rank }
 import ./core/exits { Exits }
 import ./core/lines { Lines }
 import ./core/slots { Slots }
+import ./core/ticks { Ticks }
+
+pub type TickCount = ticks.TickCount
 
 pub type Priority = lines.Priority
 pub type Trigger = lines.Trigger
 pub type Line = lines.Line
 pub type ExitReason = exits.ExitReason
+pub type Nanos = ticks.Nanos
+pub type Period = ticks.Period
+pub type TickPolicy = ticks.TickPolicy
+pub type TickCounts = ticks.TickCounts
 
 pub type SlotCount = Int where it >= 1
 
 // Only the priorities below the limit get through, so 0 holds back all lines and 256 none.
 pub type PriorityLimit = Int where 0 <= it <= 256
 
+// A periodic timer. It asserts its line, which has to be a level line, whenever a tick is due.
+pub data Timer { line: Int, period: Period, policy: TickPolicy }
+
 pub data Config {
   lines: List<Line>,  // A line's number is its position here.
   slot_count: SlotCount = 4,
+  timer: Timer? = none,
+  start: Nanos = 0,  // The time on the host's clock at which the guest's own begins.
+}
+
+pub type ConfigError = no_timer_line | timer_line_not_level | gap_too_long
+
+ConfigError is Shown {
+  fn text(self) -> Text {
+    match self {
+      :no_timer_line => "the timer's line isn't one of the guest's lines"
+      :timer_line_not_level => "the timer's line has to be a level line"
+      :gap_too_long => "the minimum gap has to be shorter than the period, or no tick is made up"
+    }
+  }
 }
 
 // A runnable guest is waiting for a processor, and one that's asleep is waiting for an interrupt.
@@ -35,34 +59,62 @@ pub type SlotState = pending | active | active_and_pending
 pub data Slot { line: Size, state: SlotState }
 
 // Why a call was refused. A call that's refused changes nothing.
-pub type Refusal = no_such_line(Int) | wrong_state(State) | nothing_active
+pub type Refusal =
+  | no_such_line(Int)
+  | timer_line
+  | wrong_state(State)
+  | nothing_active
+  | time_went_back
 
 Refusal is Shown {
   fn text(self) -> Text {
     match self {
       :no_such_line(line) => "the guest has no line {line}"
+      :timer_line => "only the timer can raise or lower its line"
       :wrong_state(state) => "that can't be done while the guest is {state}"
       :nothing_active => "the guest isn't handling an interrupt"
+      :time_went_back => "the guest is already past that time"
     }
   }
 }
+
+type WiredTimer { rank: Rank, ticks: Ticks }
 
 // The interrupt state of a guest with one processor.
 pub type Guest {
   lines: Lines,
   bitmaps: Bitmaps,
   slots: Slots,
+  timer: WiredTimer?,
   exits: Exits = Exits.new(),
+  pub readonly now: Nanos,
   pub readonly state: State = :runnable,
   pub readonly priority_limit: PriorityLimit = 256,
 }
 
-pub fn Guest.new(config: Config) -> Guest {
+// The guest starts out runnable, with nothing pending or masked.
+pub fn Guest.new(config: Config) -> Guest fails ConfigError {
+  ranked = Lines.new(config.lines)
+  timer = if config.timer is some(declared) {
+    some(wire(declared, ranked, config.start))
+  } else {
+    none
+  }
+
   Guest {
-    lines: Lines.new(config.lines),
+    lines: ranked,
     bitmaps: Bitmaps.new(config.lines.size),
     slots: Slots.new(min(config.slot_count, config.lines.size)),
+    timer,
+    now: config.start,
   }
+}
+
+fn wire(timer: Timer, ranked: Lines, start: Nanos) -> WiredTimer fails ConfigError {
+  rank = ranked.rank_of(timer.line) else fail :no_timer_line
+  if ranked.at(rank).trigger != :level { fail :timer_line_not_level }
+  if timer.policy is :repay(min_gap) and min_gap >= timer.period { fail :gap_too_long }
+  WiredTimer { rank, ticks: Ticks.new(start, timer.period, timer.policy) }
 }
 
 // What the host's scheduler does
@@ -80,21 +132,37 @@ pub fn Guest.preempt(edit self) fails Refusal {
   @deschedule(:preemption, :runnable)
 }
 
+// Moves the guest to a new time, in any state, and offers it a tick if one is due. All other calls
+// happen at the last time that was given here.
+pub fn Guest.advance_to(edit self, now: Nanos) -> ignorable Outcome fails Refusal {
+  if now < @now { fail :time_went_back }
+  @now = now
+  edit timer = @timer else return :held
+  timer.ticks.advance_to(now)
+  if timer.ticks.is_due(now) { @arrive(timer.rank, :tick) } else { :held }
+}
+
+// When the host next has to call `advance_to` for a tick to be on time. It's none while no tick
+// could be offered, so a guest that's away or has masked its timer costs no host timers. Any call
+// that changes the guest may change this.
+pub fn Guest.next_deadline(self) -> Nanos? {
+  timer = try @timer
+  if @bitmaps.is_pending(timer.rank) or @bitmaps.is_masked(timer.rank) { return none }
+  Nanos.of(timer.ticks.due_at())
+}
+
 // What devices do
 
 // Signals an edge line, or asserts a level line. If it's already pending, the two are delivered as
 // one.
 pub fn Guest.raise(edit self, line: Int) -> ignorable Outcome fails Refusal {
-  rank = @rank_of(line)
-  if @bitmaps.is_pending(rank) { return :held }
-  @bitmaps.set_pending(rank, true)
-  if @state == :running { @kick_for(rank) } else { @wake_for(rank) }
+  @arrive(@device_rank_of(line), :arrival)
 }
 
 // Stops asserting a level line, which withdraws its interrupt if the guest hasn't taken it yet. An
 // edge can't be taken back, so this does nothing to an edge line.
 pub fn Guest.lower(edit self, line: Int) fails Refusal {
-  rank = @rank_of(line)
+  rank = @device_rank_of(line)
   if not @is_level(rank) { return }
   @bitmaps.set_pending(rank, false)
   if not @bitmaps.is_active(rank) and @slots.in_use().has(rank) { @exit_and_reload(:withdrawal) }
@@ -107,7 +175,13 @@ pub fn Guest.lower(edit self, line: Int) fails Refusal {
 pub fn Guest.acknowledge(edit self) -> Size? fails Refusal {
   @check_state(:running)
   rank = try @deliverable()
-  if not @is_level(rank) { @bitmaps.set_pending(rank, false) }
+  if edit @timer is some(timer) and timer.rank == rank {
+    timer.ticks.deliver(@now)
+    @bitmaps.set_pending(rank, timer.ticks.is_due(@now))
+  } else if not @is_level(rank) {
+    @bitmaps.set_pending(rank, false)
+  }
+
   @bitmaps.set_active(rank, true)
   @lines.at(rank).number
 }
@@ -175,10 +249,23 @@ pub fn Guest.exit_count(self, reason: ExitReason) -> Int { @exits.count(reason) 
 
 pub fn Guest.total_exits(self) -> Int { @exits.total() }
 
+// These are all 0 for a guest with no timer.
+pub fn Guest.tick_counts(self) -> TickCounts { @timer?.ticks.counts else TickCounts {} }
+
+// How far behind the guest's clock is, if it adds one period for each tick that it takes.
+// Repayment brings this back to 0, and merging doesn't.
+pub fn Guest.clock_lag(self) -> Nanos { @timer?.ticks.lag() else 0 }
+
 // The rules that those calls share
 
 fn Guest.rank_of(self, line: Int) -> Rank fails Refusal {
   @lines.rank_of(line) else fail :no_such_line(line)
+}
+
+fn Guest.device_rank_of(self, line: Int) -> Rank fails Refusal {
+  rank = @rank_of(line)
+  if @timer?.rank == rank { fail :timer_line }
+  rank
 }
 
 fn Guest.is_level(self, rank: Rank) -> Bool { @lines.at(rank).trigger == :level }
@@ -190,6 +277,12 @@ fn Guest.check_state(self, needed: State) fails Refusal {
   if @state != needed { fail :wrong_state(@state) }
 }
 
+fn Guest.arrive(edit self, rank: Rank, reason: ExitReason) -> Outcome {
+  if @bitmaps.is_pending(rank) { return :held }
+  @bitmaps.set_pending(rank, true)
+  if @state == :running { @kick_for(rank, reason) } else { @wake_for(rank) }
+}
+
 // A sleeping guest had nothing that it could take, so only the line that changed can wake it.
 fn Guest.wake_for(edit self, rank: Rank) -> Outcome {
   if @state != :asleep or not @bitmaps.is_wanted(rank) or not @can_interrupt(rank) { return :held }
@@ -198,9 +291,9 @@ fn Guest.wake_for(edit self, rank: Rank) -> Outcome {
 }
 
 // Stops a running guest for a line that has just become pending, unless there's no need.
-fn Guest.kick_for(edit self, rank: Rank) -> Outcome {
+fn Guest.kick_for(edit self, rank: Rank, reason: ExitReason) -> Outcome {
   if @bitmaps.is_masked(rank) or @awaits_resample(rank) or @slots.can_wait(rank) { return :held }
-  @exit_and_reload(:arrival)
+  @exit_and_reload(reason)
   :kicked
 }
 
