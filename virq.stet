@@ -7,6 +7,7 @@ import ./core/exits { Exits }
 import ./core/lines { Lines }
 import ./core/slots { Slots }
 import ./core/ticks { Ticks }
+import ./core/trace { Trace }
 
 pub type TickCount = ticks.TickCount
 
@@ -18,6 +19,8 @@ pub type Nanos = ticks.Nanos
 pub type Period = ticks.Period
 pub type TickPolicy = ticks.TickPolicy
 pub type TickCounts = ticks.TickCounts
+pub type Event = trace.Event
+pub type TraceEntry = trace.TraceEntry
 
 pub type SlotCount = Int where it >= 1
 
@@ -31,7 +34,8 @@ pub data Config {
   lines: List<Line>,  // A line's number is its position here.
   slot_count: SlotCount = 4,
   timer: Timer? = none,
-  start: Nanos = 0,  // The time on the host's clock at which the guest's own begins.
+  start: Nanos = 0,          // The time on the host's clock at which the guest's own begins.
+  trace_capacity: Size = 0,  // How many unread entries to keep. With 0, nothing is traced.
 }
 
 pub type ConfigError = no_timer_line | timer_line_not_level | gap_too_long
@@ -86,6 +90,7 @@ pub type Guest {
   bitmaps: Bitmaps,
   slots: Slots,
   timer: WiredTimer?,
+  trace: Trace,
   exits: Exits = Exits.new(),
   pub readonly now: Nanos,
   pub readonly state: State = :runnable,
@@ -106,6 +111,7 @@ pub fn Guest.new(config: Config) -> Guest fails ConfigError {
     bitmaps: Bitmaps.new(config.lines.size),
     slots: Slots.new(min(config.slot_count, config.lines.size)),
     timer,
+    trace: Trace.new(config.trace_capacity),
     now: config.start,
   }
 }
@@ -122,7 +128,8 @@ fn wire(timer: Timer, ranked: Lines, start: Nanos) -> WiredTimer fails ConfigErr
 // Gives a runnable guest the processor, with its most urgent interrupts in the slots.
 pub fn Guest.resume(edit self) fails Refusal {
   @check_state(:runnable)
-  @slots.load(@bitmaps)
+  @record(:resumed)
+  @load_slots()
   @state = :running
 }
 
@@ -139,7 +146,8 @@ pub fn Guest.advance_to(edit self, now: Nanos) -> ignorable Outcome fails Refusa
   @now = now
   edit timer = @timer else return :held
   timer.ticks.advance_to(now)
-  if timer.ticks.is_due(now) { @arrive(timer.rank, :tick) } else { :held }
+  if @bitmaps.is_pending(timer.rank) or not timer.ticks.is_due(now) { return :held }
+  @arrive(timer.rank, :tick)
 }
 
 // When the host next has to call `advance_to` for a tick to be on time. It's none while no tick
@@ -156,15 +164,19 @@ pub fn Guest.next_deadline(self) -> Nanos? {
 // Signals an edge line, or asserts a level line. If it's already pending, the two are delivered as
 // one.
 pub fn Guest.raise(edit self, line: Int) -> ignorable Outcome fails Refusal {
-  @arrive(@device_rank_of(line), :arrival)
+  rank = @device_rank_of(line)
+  if not @bitmaps.is_pending(rank) { return @arrive(rank, :arrival) }
+  @record(:coalesced(line))
+  :held
 }
 
 // Stops asserting a level line, which withdraws its interrupt if the guest hasn't taken it yet. An
 // edge can't be taken back, so this does nothing to an edge line.
 pub fn Guest.lower(edit self, line: Int) fails Refusal {
   rank = @device_rank_of(line)
-  if not @is_level(rank) { return }
+  if not @is_level(rank) or not @bitmaps.is_pending(rank) { return }
   @bitmaps.set_pending(rank, false)
+  @record(:lowered(line))
   if not @bitmaps.is_active(rank) and @slots.in_use().has(rank) { @exit_and_reload(:withdrawal) }
 }
 
@@ -183,7 +195,9 @@ pub fn Guest.acknowledge(edit self) -> Size? fails Refusal {
   }
 
   @bitmaps.set_active(rank, true)
-  @lines.at(rank).number
+  line = @line_of(rank)
+  @record(:delivered(line))
+  line
 }
 
 // Ends the innermost handler, and returns its line. A level line that's still asserted will be
@@ -194,8 +208,11 @@ pub fn Guest.complete(edit self) -> Size fails Refusal {
   // Each handler is more urgent than the one that it interrupted, so there's no need for a stack.
   rank = @bitmaps.first_active() else fail :nothing_active
   @bitmaps.set_active(rank, false)
+  line = @line_of(rank)
+  @record(:completed(line))
   if @release_slot(rank) is some(reason) { @exit_and_reload(reason) }
-  @lines.at(rank).number
+  if @is_level(rank) and @bitmaps.is_pending(rank) { @record(:resampled(line)) }
+  line
 }
 
 // The hardware applies the limit to what's in the slots, so changing it takes no exit.
@@ -241,7 +258,7 @@ pub fn Guest.is_masked(self, line: Int) -> Bool fails Refusal { @bitmaps.is_mask
 
 // What's in the slots, most urgent first. They're empty unless the guest is running.
 pub fn Guest.loaded_slots(self) -> List<Slot> {
-  @slots.in_use().map(rank => Slot { line: @lines.at(rank).number, state: @slot_state(rank) })
+  @slots.in_use().map(rank => Slot { line: @line_of(rank), state: @slot_state(rank) })
 }
 
 // How often the guest has stopped for one reason, so that its host could work.
@@ -256,6 +273,9 @@ pub fn Guest.tick_counts(self) -> TickCounts { @timer?.ticks.counts else TickCou
 // Repayment brings this back to 0, and merging doesn't.
 pub fn Guest.clock_lag(self) -> Nanos { @timer?.ticks.lag() else 0 }
 
+// Removes and returns the oldest entry of the trace.
+pub fn Guest.next_trace_entry(edit self) -> TraceEntry? { @trace.next() }
+
 // The rules that those calls share
 
 fn Guest.rank_of(self, line: Int) -> Rank fails Refusal {
@@ -268,6 +288,8 @@ fn Guest.device_rank_of(self, line: Int) -> Rank fails Refusal {
   rank
 }
 
+fn Guest.line_of(self, rank: Rank) -> Size { @lines.at(rank).number }
+
 fn Guest.is_level(self, rank: Rank) -> Bool { @lines.at(rank).trigger == :level }
 
 // Whether a line waits for its handler to end before the host looks at it again.
@@ -277,9 +299,12 @@ fn Guest.check_state(self, needed: State) fails Refusal {
   if @state != needed { fail :wrong_state(@state) }
 }
 
+fn Guest.record(edit self, event: Event) { @trace.add(@now, event) }
+
+// Makes a line pending that wasn't.
 fn Guest.arrive(edit self, rank: Rank, reason: ExitReason) -> Outcome {
-  if @bitmaps.is_pending(rank) { return :held }
   @bitmaps.set_pending(rank, true)
+  @record(:raised(@line_of(rank)))
   if @state == :running { @kick_for(rank, reason) } else { @wake_for(rank) }
 }
 
@@ -287,6 +312,7 @@ fn Guest.arrive(edit self, rank: Rank, reason: ExitReason) -> Outcome {
 fn Guest.wake_for(edit self, rank: Rank) -> Outcome {
   if @state != :asleep or not @bitmaps.is_wanted(rank) or not @can_interrupt(rank) { return :held }
   @state = :runnable
+  @record(:woke(@line_of(rank)))
   :woke
 }
 
@@ -308,14 +334,23 @@ fn Guest.release_slot(edit self, rank: Rank) -> ExitReason? {
 
 // An exit that the host deals with at once, so that the guest keeps the processor.
 fn Guest.exit_and_reload(edit self, reason: ExitReason) {
-  @exits.add(reason)
-  @slots.load(@bitmaps)
+  @exit(reason)
+  @load_slots()
 }
 
 fn Guest.deschedule(edit self, reason: ExitReason, state: State) {
-  @exits.add(reason)
+  @exit(reason)
   @slots.clear()
   @state = state
+}
+
+fn Guest.exit(edit self, reason: ExitReason) {
+  @exits.add(reason)
+  @record(:exited(reason))
+}
+
+fn Guest.load_slots(edit self) {
+  if @slots.load(@bitmaps) is some(rank) { @record(:pushed_out(@line_of(rank))) }
 }
 
 fn Guest.slot_state(self, rank: Rank) -> SlotState {

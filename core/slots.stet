@@ -28,8 +28,11 @@ pub fn Slots.can_wait(self, rank: Rank) -> Bool {
   @has_overflow and @in_use().last() is some(least_urgent) and rank > least_urgent
 }
 
-// Replaces what's in the slots with the most urgent lines that want one.
-pub fn Slots.load(edit self, bitmaps: Bitmaps) {
+// Replaces what's in the slots with the most urgent lines that want one. Returns the line
+// that was pushed out, if any. The slots are loaded after each arrival that belongs in them, so
+// that can only be the one that was least urgent.
+pub fn Slots.load(edit self, bitmaps: Bitmaps) -> Rank? {
+  least_urgent = copy @in_use().last()
   @clear()
   bitmaps.each_wanted(rank => {
     if @end == @ranks.size {
@@ -41,6 +44,9 @@ pub fn Slots.load(edit self, bitmaps: Bitmaps) {
     @end += 1
     true
   })
+
+  rank = try least_urgent
+  if @can_wait(rank) and bitmaps.is_wanted(rank) { rank } else { none }
 }
 
 pub fn Slots.clear(edit self) {

@@ -1,4 +1,4 @@
-import virq { Config, Guest, Line, Priority, SlotCount }
+import virq { Config, Guest, Line, Priority, SlotCount, TraceEntry }
 
 pub fn edge_lines(priorities: [Priority]) -> List<Line> {
   priorities.map(priority => Line { priority })
@@ -15,6 +15,12 @@ pub fn started(config: Config) -> Guest {
 }
 
 pub fn lines_in_slots(guest: Guest) -> List<Size> { guest.loaded_slots().map(slot => slot.line) }
+
+pub fn read_trace(edit guest: Guest) -> List<TraceEntry> {
+  var entries = List<TraceEntry>()
+  while guest.next_trace_entry() is some(entry) { entries.push(entry) }
+  entries
+}
 
 // Takes and completes interrupts until there are none left, and returns their lines in order.
 pub fn handle_all(edit guest: Guest) -> List<Size> {
