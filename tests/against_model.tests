@@ -1,0 +1,180 @@
+import random
+import virq { Config, Guest, Line, Outcome, PriorityLimit, TickPolicy, Timer }
+import ./helpers { lines_in_slots, read_trace }
+import ./model { Model }
+
+// A line's number is taken modulo the number of lines.
+type Step =
+  | raise(u8)
+  | lower(u8)
+  | mask(u8)
+  | unmask(u8)
+  | wait(u8)
+  | switch  // Preempts a running guest, or resumes a runnable one.
+  | acknowledge
+  | complete
+  | limit(PriorityLimit)
+  | halt
+
+// Takes a step in both, and returns what the guest said that it did to it.
+fn take_step(edit guest: Guest, edit model: Model, step: Step) -> Outcome? {
+  count = model.config.lines.size
+  match step {
+    :raise(n) | :lower(n) if model.is_timer(Int(n) % count) => {}
+    :raise(n) => {
+      model.signaled.add(Int(n) % count)
+      return guest.raise(Int(n) % count)
+    }
+    :lower(n) => {
+      model.lower(Int(n) % count)
+      guest.lower(Int(n) % count)
+    }
+    :mask(n) => {
+      model.masked.add(Int(n) % count)
+      guest.mask(Int(n) % count)
+    }
+    :unmask(n) => {
+      _ = model.masked.swap_remove(Int(n) % count)
+      return guest.unmask(Int(n) % count)
+    }
+    :wait(time) => {
+      for _ in 0..Int(time) { model.pass_nanosecond() }
+      return guest.advance_to(model.now)
+    }
+    :switch if model.state == :runnable => {
+      model.state = :running
+      guest.resume()
+    }
+    _ if model.state != :running => expect guest.acknowledge() fails :wrong_state(_)
+    :switch => {
+      model.state = :runnable
+      guest.preempt()
+    }
+    :acknowledge => expect guest.acknowledge().map(line => Int(line)) == model.acknowledge()
+    :complete => if model.handlers.pop() is some(line) {
+      expect guest.complete() == line
+    } else {
+      expect guest.complete() fails :nothing_active
+    }
+    :limit(limit) => {
+      model.limit = limit
+      guest.set_priority_limit(limit)
+    }
+    :halt => {
+      if model.takeable() is none { model.state = :asleep }
+      expect guest.halt() == (model.state == :asleep)
+    }
+  }
+
+  none
+}
+
+fn expect_same_state(guest: Guest, model: Model) {
+  expect guest.state == model.state
+  expect guest.tick_counts() == model.ticks
+  expect guest.next_deadline().map(time => Int(time)) == model.next_deadline()
+  if model.config.timer is some(timer) {
+    expect guest.clock_lag() == (model.ticks.elapsed - model.ticks.delivered) * timer.period
+  }
+
+  for line in 0..model.config.lines.size {
+    expect guest.is_pending(line) == model.is_pending(line)
+    expect guest.is_active(line) == model.handlers.has(line)
+    expect guest.is_masked(line) == model.masked.has(line)
+  }
+}
+
+fn check_step(edit guest: Guest, edit model: Model, step: Step) {
+  slots_before = guest.loaded_slots()
+  exits_before = guest.total_exits()
+  was_running = guest.state == :running
+  outcome = take_step(edit guest, edit model, step)
+  expect (outcome == :woke) == model.wake_if_needed()
+  expect_same_state(guest, model)
+
+  events = read_trace(edit guest).map(entry => entry.event)
+  exits = guest.total_exits() - exits_before
+  expect exits == events.count(event => event is :exited(_)) and exits <= Int(was_running)
+  if outcome is not none { expect (outcome == :kicked) == (exits == 1) }
+
+  loaded = lines_in_slots(guest).map(line => Int(line))
+  if guest.state != :running {
+    expect loaded == []
+    return
+  }
+
+  // The slots have the most urgent lines, and the host fills them whenever it has the chance.
+  outstanding = model.outstanding()
+  expect loaded == outstanding[..loaded.size] and loaded.is_empty() == outstanding.is_empty()
+  if exits == 1 or not was_running {
+    expect loaded.size == min(outstanding.size, model.config.slot_count)
+  } else if step is not (:acknowledge | :complete) {
+    expect guest.loaded_slots() == slots_before  // The host can't write them without an exit.
+  }
+
+  pushed_out = slots_before
+    .map(slot => slot.line)
+    .filter(line => { outstanding.has(line) and not loaded.has(line) })
+
+  expect events.filter_map(event => if event is :pushed_out(line) { some(line) } else { none })
+    == pushed_out
+}
+
+fn check_steps(config: Config, steps: [Step]) {
+  var guest = Guest.new(config), model = Model { config, now: config.start }
+  check_step(edit guest, edit model, :switch)
+  for step in steps { check_step(edit guest, edit model, step) }
+}
+
+// Few priorities, so that ties are common.
+const priorities: List<u8> = [0, 1, 1, 2, 3, 128, 255]
+
+fn random_config(edit rng: random.Rng, line_count: Size) -> Config {
+  var lines = List.filled_by(line_count, _ => Line {
+    priority: priorities[rng.below(priorities.size)],
+    trigger: if rng.below(3) == 0 { :level } else { :edge },
+  })
+
+  period = 1 + rng.below(30)
+  policy: TickPolicy = if rng.below(3) == 0 { :merge } else { :repay(rng.below(period)) }
+  timer = Timer { line: rng.below(line_count), period, policy }
+  lines[timer.line].trigger = :level
+  Config {
+    lines,
+    slot_count: 1 + rng.below(4),
+    timer: if rng.below(5) == 0 { none } else { some(timer) },
+    start: rng.below(100),
+    trace_capacity: 8,
+  }
+}
+
+fn random_step(edit rng: random.Rng, state: virq.State) -> Step {
+  line = u8(rng.below(256))
+  match rng.below(24) {
+    0..=3 => :raise(line)
+    4..=6 => :lower(line)
+    7 => :mask(line)
+    8..=9 => :unmask(line)
+    10..=11 => :wait(line % 40)
+    _ if state != :running => :switch
+    12..=16 => :acknowledge
+    17..=20 => :complete
+    21 => :limit(if line < 64 { line % 4 + 2 } else { 256 })
+    22 => :halt
+    else => :switch
+  }
+}
+
+test "a guest can't tell the slots from a controller that has none" (seed: u32, steps: List<Step>) {
+  var rng = random.new(seed)
+  check_steps(random_config(edit rng, 5), steps)
+}
+
+test "nor can it over a long run, with few lines or with several banks of them" (seed: u32) {
+  var rng = random.new(seed)
+  config = random_config(edit rng, [2, 4, 7, 12, 140][rng.below(5)])
+  var guest = Guest.new(config), model = Model { config, now: config.start }
+  for _ in 0..400 {
+    check_step(edit guest, edit model, random_step(edit rng, model.state))
+  }
+}
