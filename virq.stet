@@ -4,6 +4,7 @@ pub module
 
 import ./core/bitmaps { Bitmaps, Rank }
 import ./core/exits { Exits }
+import ./core/handlers { Handlers }
 import ./core/lines { Lines }
 import ./core/slots { Slots }
 import ./core/ticks { Ticks }
@@ -88,6 +89,7 @@ type WiredTimer { rank: Rank, ticks: Ticks }
 pub type Guest {
   lines: Lines,
   bitmaps: Bitmaps,
+  handlers: Handlers,
   slots: Slots,
   timer: WiredTimer?,
   trace: Trace,
@@ -109,6 +111,7 @@ pub fn Guest.new(config: Config) -> Guest fails ConfigError {
   Guest {
     lines: ranked,
     bitmaps: Bitmaps.new(config.lines.size),
+    handlers: Handlers.new(config.lines.size),
     slots: Slots.new(min(config.slot_count, config.lines.size)),
     timer,
     trace: Trace.new(config.trace_capacity),
@@ -187,27 +190,25 @@ pub fn Guest.lower(edit self, line: Int) fails Refusal {
 pub fn Guest.acknowledge(edit self) -> Size? fails Refusal {
   @check_state(:running)
   rank = try @deliverable()
+  line = @lines.at(rank)
+  var stays_pending = line.trigger == :level
   if edit @timer is some(timer) and timer.rank == rank {
     timer.ticks.deliver(@now)
-    @bitmaps.set_pending(rank, timer.ticks.is_due(@now))
-  } else if not @is_level(rank) {
-    @bitmaps.set_pending(rank, false)
+    stays_pending = timer.ticks.is_due(@now)
   }
 
-  @bitmaps.set_active(rank, true)
-  line = @line_of(rank)
-  @record(:delivered(line))
-  line
+  @bitmaps.activate(rank, stays_pending)
+  @handlers.enter(rank, line.priority)
+  @record(:delivered(line.number))
+  line.number
 }
 
 // Ends the innermost handler, and returns its line. A level line that's still asserted will be
 // delivered again.
 pub fn Guest.complete(edit self) -> Size fails Refusal {
   @check_state(:running)
-
-  // Each handler is more urgent than the one that it interrupted, so there's no need for a stack.
-  rank = @bitmaps.first_active() else fail :nothing_active
-  @bitmaps.set_active(rank, false)
+  rank = @handlers.leave() else fail :nothing_active
+  @bitmaps.deactivate(rank)
   line = @line_of(rank)
   @record(:completed(line))
   if @release_slot(rank) is some(reason) { @exit_and_reload(reason) }
@@ -370,7 +371,5 @@ fn Guest.deliverable(self) -> Rank? {
 // in. An active line never is.
 fn Guest.can_interrupt(self, rank: Rank) -> Bool {
   priority = @lines.at(rank).priority
-  if priority >= @priority_limit { return false }
-  innermost = @bitmaps.first_active() else return true
-  priority < @lines.at(innermost).priority
+  priority < @priority_limit and @handlers.yield_to(priority)
 }

@@ -13,16 +13,14 @@ type Bank { pending: u64 = 0, active: u64 = 0, masked: u64 = 0 }
 // A line wants a slot while it's being handled, or is pending and not masked.
 fn Bank.wanted(self) -> u64 { @active | (@pending & ~@masked) }
 
-// For each of 64 banks, whether it has any line that wants a slot, and any that's active.
-type Summary { wanted: u64 = 0, active: u64 = 0 }
-
-pub type Bitmaps { banks: List<Bank>, summaries: List<Summary> }
+// A bank's bit in the summary is set if any of its lines wants a slot.
+pub type Bitmaps { banks: List<Bank>, summary: List<u64> }
 
 pub fn Bitmaps.new(line_count: Size) -> Bitmaps {
   bank_count = line_count.ceil_div(64)
   Bitmaps {
     banks: List.filled(bank_count, Bank {}),
-    summaries: List.filled(bank_count.ceil_div(64), Summary {}),
+    summary: List.filled(bank_count.ceil_div(64), u64(0)),
   }
 }
 
@@ -37,39 +35,33 @@ pub inline fn Bitmaps.set_pending(edit self, rank: Rank, is_on: Bool) {
   @summarize(rank / 64)
 }
 
-pub inline fn Bitmaps.set_active(edit self, rank: Rank, is_on: Bool) {
-  edit bank = @banks[rank / 64]
-  bank.active = with_bit(bank.active, rank, is_on)
-  @summarize(rank / 64)
-}
-
 pub inline fn Bitmaps.set_masked(edit self, rank: Rank, is_on: Bool) {
   edit bank = @banks[rank / 64]
   bank.masked = with_bit(bank.masked, rank, is_on)
   @summarize(rank / 64)
 }
 
-inline fn Bitmaps.summarize(edit self, index: Size) {
-  bank = @banks[index]
-  edit summary = @summaries[index / 64]
-  summary.wanted = with_bit(summary.wanted, index, bank.wanted() != 0)
-  summary.active = with_bit(summary.active, index, bank.active != 0)
+// Makes a line active that wants a slot. It still wants one, so the summary doesn't change.
+pub inline fn Bitmaps.activate(edit self, rank: Rank, stays_pending: Bool) {
+  edit bank = @banks[rank / 64]
+  bank.active = with_bit(bank.active, rank, true)
+  bank.pending = with_bit(bank.pending, rank, stays_pending)
 }
 
-pub fn Bitmaps.first_active(self) -> Rank? {
-  for group, summary in @summaries {
-    if summary.active == 0 { continue }
-    index = group * 64 + summary.active.trailing_zeros()
-    return index * 64 + @banks[index].active.trailing_zeros()
-  }
+pub inline fn Bitmaps.deactivate(edit self, rank: Rank) {
+  edit bank = @banks[rank / 64]
+  bank.active = with_bit(bank.active, rank, false)
+  @summarize(rank / 64)
+}
 
-  none
+inline fn Bitmaps.summarize(edit self, index: Size) {
+  @summary[index / 64] = with_bit(@summary[index / 64], index, @banks[index].wanted() != 0)
 }
 
 // Visits the lines that want a slot, most urgent first, for as long as `visit` returns true.
 pub inline fn Bitmaps.each_wanted(self, visit: fn(Rank) -> Bool) {
-  for group, summary in @summaries {
-    var banks_left = summary.wanted
+  for group, word in @summary {
+    var banks_left = word
     while banks_left != 0 {
       index = group * 64 + banks_left.trailing_zeros()
       var lines_left = @banks[index].wanted()

@@ -20,15 +20,17 @@ test "a masked line wants a slot only while it's active" {
   bitmaps.set_pending(0, true)
   bitmaps.set_masked(0, true)
   expect bitmaps.is_pending(0) and not bitmaps.is_wanted(0)
-  bitmaps.set_active(0, true)
-  expect bitmaps.is_wanted(0) and bitmaps.first_active() == 0
+  bitmaps.set_masked(0, false)
+  bitmaps.activate(0, stays_pending: true)
+  bitmaps.set_masked(0, true)
+  expect bitmaps.is_wanted(0)
 }
 
 // These are on both sides of the edges of banks and summaries.
 const ranks: List<Rank> = [0, 1, 63, 64, 127, 4095, 4096, 8192]
 
 type Pick = Int where 0 <= it < 8
-type Change = pending(Pick, Bool) | active(Pick, Bool) | masked(Pick, Bool)
+type Change = pending(Pick, Bool) | activate(Pick, Bool) | deactivate(Pick) | masked(Pick, Bool)
 
 test "the bitmaps agree with plain lists of flags" (changes: List<Change>) {
   var bitmaps = Bitmaps.new(8193), pending = [false; 8], active = [false; 8], masked = [false; 8]
@@ -38,9 +40,15 @@ test "the bitmaps agree with plain lists of flags" (changes: List<Change>) {
         bitmaps.set_pending(ranks[pick], is_on)
         pending[pick] = is_on
       }
-      :active(pick, is_on) => {
-        bitmaps.set_active(ranks[pick], is_on)
-        active[pick] = is_on
+      :activate(pick, stays_pending) => {
+        if not bitmaps.is_wanted(ranks[pick]) { continue }
+        bitmaps.activate(ranks[pick], stays_pending)
+        active[pick] = true
+        pending[pick] = stays_pending
+      }
+      :deactivate(pick) => {
+        bitmaps.deactivate(ranks[pick])
+        active[pick] = false
       }
       :masked(pick, is_on) => {
         bitmaps.set_masked(ranks[pick], is_on)
@@ -58,6 +66,5 @@ test "the bitmaps agree with plain lists of flags" (changes: List<Change>) {
 
     expect bitmaps.wanted_up_to(9) == wanted
     expect ranks.filter(rank => bitmaps.is_wanted(rank)) == wanted
-    expect bitmaps.first_active() == active.find(true).map(pick => ranks[pick])
   }
 }

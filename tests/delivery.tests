@@ -20,6 +20,29 @@ test "only a more urgent priority interrupts a handler" {
   expect handle_all(edit guest) == [0]
 }
 
+test "handlers nest through all 256 priorities" {
+  var guest = running_guest(List.filled_by(300, line => u8(line % 256)))
+  for line in reverse 0..256 {
+    guest.raise(line)
+    expect guest.acknowledge() == line
+  }
+
+  guest.raise(256)
+  expect guest.acknowledge() is none
+  for line in 0..256 { expect guest.complete() == line }
+  expect handle_all(edit guest) == [256]
+}
+
+test "a backlog of 10,000 lines is delivered in order" {
+  priorities = List.filled_by(10_000, line => u8(line * 37 % 256))
+  all_lines = List<Size>.filled_by(priorities.size, line => line)
+  var guest = running_guest(priorities)
+  guest.preempt()
+  for line in all_lines { guest.raise(line) }
+  guest.resume()
+  expect handle_all(edit guest) == all_lines.sorted_by(line => (priorities[line], line))
+}
+
 test "edges that arrive before the first is taken are delivered as one" {
   var guest = running_guest([0])
   guest.raise(0)
