@@ -30,12 +30,18 @@ pub fn Bitmaps.is_masked(self, rank: Rank) -> Bool { is_set(@banks[rank / 64].ma
 pub fn Bitmaps.is_wanted(self, rank: Rank) -> Bool { is_set(@banks[rank / 64].wanted(), rank) }
 
 pub inline fn Bitmaps.set_pending(edit self, rank: Rank, is_on: Bool) {
+  claim @is_pending(rank) == is_on and @same_pending_except(old self, rank)
+  claim @is_masked(rank) == (old self).is_masked(rank)
+  claim @is_active(rank) == (old self).is_active(rank)
+
   edit bank = @banks[rank / 64]
   bank.pending = with_bit(bank.pending, rank, is_on)
   @summarize(rank / 64)
 }
 
 pub inline fn Bitmaps.set_masked(edit self, rank: Rank, is_on: Bool) {
+  claim @is_masked(rank) == is_on and @same_pending_except(old self, none)
+
   edit bank = @banks[rank / 64]
   bank.masked = with_bit(bank.masked, rank, is_on)
   @summarize(rank / 64)
@@ -43,12 +49,16 @@ pub inline fn Bitmaps.set_masked(edit self, rank: Rank, is_on: Bool) {
 
 // Makes a line active that wants a slot. It still wants one, so the summary doesn't change.
 pub inline fn Bitmaps.activate(edit self, rank: Rank, stays_pending: Bool) {
+  claim @is_pending(rank) == stays_pending and @same_pending_except(old self, rank)
+
   edit bank = @banks[rank / 64]
   bank.active = with_bit(bank.active, rank, true)
   bank.pending = with_bit(bank.pending, rank, stays_pending)
 }
 
 pub inline fn Bitmaps.deactivate(edit self, rank: Rank) {
+  claim @same_pending_except(old self, none)
+
   edit bank = @banks[rank / 64]
   bank.active = with_bit(bank.active, rank, false)
   @summarize(rank / 64)
@@ -75,10 +85,23 @@ pub inline fn Bitmaps.each_wanted(self, visit: fn(Rank) -> Bool) {
   }
 }
 
+// The number of lines, rounded up to whole banks.
+pub spec fn Bitmaps.capacity(self) -> Int { @banks.size * 64 }
+
+pub spec fn Bitmaps.same_pending_except(self, before: Bitmaps, changed: Rank?) -> Bool {
+  @capacity() == before.capacity() and every rank in 0..@capacity() {
+    changed == rank or @is_pending(rank) == before.is_pending(rank)
+  }
+}
+
 // These two take a position in a whole bitmap, and the word of it that has that position.
 fn is_set(word: u64, position: Size) -> Bool { ((word >> (position % 64)) & 1) == 1 }
 
 fn with_bit(word: u64, position: Size, is_on: Bool) -> u64 {
+  claim every k in 0..64 {
+    is_set(result, k) == if k == position % 64 { is_on } else { is_set(word, k) }
+  }
+
   bit = u64(1) << (position % 64)
   if is_on { word | bit } else { word & ~bit }
 }

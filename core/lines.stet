@@ -14,6 +14,14 @@ pub data RankedLine { number: Size, priority: Priority, trigger: Trigger }
 
 // Sorting the lines once lets every later search for the most urgent be a scan for a set bit.
 pub type Lines { by_rank: List<RankedLine>, rank_by_number: List<Rank> }
+  // A line's number and its rank lead to each other.
+  claim @by_rank.size == @rank_by_number.size
+  claim every number, rank in @rank_by_number {
+    rank < @by_rank.size and @by_rank[rank].number == number
+  }
+  claim every rank, line in @by_rank {
+    line.number < @rank_by_number.size and @rank_by_number[line.number] == rank
+  }
 
 pub fn Lines.new(declared: [Line]) -> Lines {
   var by_rank = List.filled_by(declared.size, number => {
