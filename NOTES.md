@@ -15,3 +15,14 @@ SPEC.md leaves these open. Each has the answer that the package gives today.
 4. Under repayment, ticks delivered plus ticks owed equal ticks elapsed.
 5. Repaid ticks never arrive closer together than the guest's declared minimum gap.
 6. A line that's still asserted when its handler ends interrupts the guest again.
+
+## Other rules
+- A new guest is runnable, with nothing pending or masked, and its first tick elapses one period after its `start`.
+- Edges that arrive before the guest has taken the first are delivered as one. Lowering an edge line does nothing.
+- An active interrupt competes for a slot like a pending one, so handlers can nest deeper than there are slots.
+- A guest that halts inside a handler wakes only for something more urgent than that handler.
+- A tick is delivered when the guest acknowledges it, and is owed until then. The minimum gap runs from that moment.
+- The timer's line has to be a level line, and devices can't raise or lower it.
+- Lag is the period times the ticks that weren't delivered, so under merging a missed tick adds to it for good.
+- A full trace overwrites its oldest entries, and the reader gets one `lost` entry that counts them.
+- Times are nanoseconds below 2^62, about 146 years. A deadline past that is reported as none.

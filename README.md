@@ -1,2 +1,86 @@
 # virq
-Interrupts for a sleeping guest: a package that holds interrupts for descheduled guest systems, fits the most urgent into a few delivery slots and repays missed timer ticks.
+Interrupts for a sleeping guest. This package is the layer of a host kernel that holds a guest system's interrupts while the guest has no processor, loads the most urgent into a few hardware slots when it runs, decides what wakes it, and merges or repays the timer ticks that it missed. It's a simulation, which reads no clock and touches no hardware.
+
+Add it to a Stet program with `stet add PATH_TO_THIS_FOLDER host/virq`.
+
+```stet
+import host/virq { Config, Guest, Line, Timer }
+
+fn main() {
+  var guest = Guest.new(Config {
+    lines: [Line { priority: 0, trigger: :level }, Line { priority: 8 }],
+    slot_count: 2,
+    timer: Timer { line: 0, period: 1000, policy: :repay(250) },  // In nanoseconds.
+  })
+
+  // While the guest waits for a processor, three ticks elapse and a device raises line 1.
+  guest.advance_to(3000)
+  guest.raise(1)
+  guest.resume()
+  loop {
+    while guest.acknowledge() is some(line) {
+      Console.print("{guest.now}: line {line}, lag {guest.clock_lag()}")
+      _ = guest.complete()
+    }
+
+    if guest.clock_lag() == 0 { break }
+    guest.advance_to(guest.next_deadline() else break)
+  }
+}
+```
+```text
+3000: line 0, lag 2000
+3000: line 1, lag 2000
+3250: line 0, lag 1000
+3500: line 0, lag 0
+```
+
+demo/main.stet is a whole host to start from, with three guests and a scheduler. Build and run it with `stet build demo/main.stet -o tmp/demo && tmp/demo`.
+
+## The calls
+A `Guest` has one processor, and is running, runnable or asleep. Keep one for each guest, and schedule them as you like. It only knows the time that it was last given, so **call `advance_to` first whenever time has passed.**
+
+| Who | Call | What it does |
+|-|-|-|
+| Host | `resume()`, `preempt()` | Gives the guest the processor, or takes it away. |
+| Host | `advance_to(now)` | Counts ticks, and offers one if it's due. |
+| Host | `next_deadline()` | Says when the next tick will be due. Ask again after you change the guest. |
+| Device | `raise(line)`, `lower(line)` | Signals an edge line, or asserts and releases a level line. |
+| Guest | `acknowledge()`, `complete()` | Takes the most urgent interrupt, and ends the innermost handler. |
+| Guest | `set_priority_limit(limit)` | Holds back that priority and all that are less urgent. |
+| Guest | `halt()` | Falls asleep, unless there's an interrupt to take. |
+| Either | `mask(line)`, `unmask(line)` | Holds one line back, and lets it through again. |
+| Anyone | `clock_lag()`, `tick_counts()` | Says how far behind the guest's clock is, and why. |
+| Anyone | `exit_count(reason)`, `total_exits()` | Counts exits to the host. |
+| Anyone | `next_trace_entry()` | Reads the trace, if the `Config` has a `trace_capacity`. |
+| Anyone | `loaded_slots()`, `is_pending(line)`, `is_active(line)`, `is_masked(line)` | Shows the slots and the bitmaps. |
+
+`raise`, `unmask` and `advance_to` return `:woke` if you should put the guest on your run queue, `:kicked` if it was running and had to exit, and otherwise `:held`. A call fails with a `Refusal` if it names no line, comes in the wrong state or turns time back.
+
+Priorities run from 0, the most urgent, to 255, and are fixed when the guest is made. A tie goes to the lower line, and only a more urgent priority interrupts a handler. The timer's policy is `:merge`, which delivers missed ticks as one, or `:repay(min_gap)`, which delivers them all.
+
+| Exit | When a running guest takes it |
+|-|-|
+| `arrival`, `tick` | An unmasked line becomes pending, unless it can wait for a refill or a resample that's already coming. |
+| `refill` | It empties its slots after some interrupts didn't fit. |
+| `resample` | It completes a level line, including the timer's. |
+| `unslotted_completion` | It completes an edge line that was pushed out of its slot. |
+| `withdrawal` | A level line is lowered while it's pending in a slot. |
+| `mask_change`, `halt`, `preemption` | A line is masked or unmasked, it falls asleep, or it's preempted. |
+
+## What's proved
+These hold for every call that returns. That no call panics is only tested.
+- A raised line is pending, and stays so until the guest takes that line or it's lowered, whatever happens to the slots.
+- A line that's masked when it arrives doesn't wake its guest, and nor does a masked timer. The only other call that wakes one is `unmask`, for a line that's pending.
+- Under repayment, ticks delivered plus ticks owed equal the periods that have passed since the guest's start.
+- Each delivery of the timer's line counts as one tick, and nothing else does.
+- A refused call changes nothing.
+- The calls in the table from `resume` to `unmask`, and reading the trace, never allocate.
+
+The minimum gap between repaid ticks is checked on every delivery, and it's proved that no tick gets past that check. That the check never trips, which would panic, is only tested.
+
+## What's only tested
+The rest is tested by examples, and by running generated steps against a plain controller that has no slots or bitmaps (tests/model.tests). That covers the order of delivery, what's in the slots, that a mask stays until it's removed, the priority limit, that a guest does wake when it should, resampling, deadlines, lag, exits and the trace.
+
+## Speed
+bench/main.stet times an interrupt from `raise` to `complete`. On one core of a shared x86-64 machine, that takes about 20 ns with up to 1,024 lines, 40 ns with 65,536 and 300 ns with a million. Tracing adds about 6 ns. Counting missed ticks takes the same time however many there are.
