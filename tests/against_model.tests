@@ -1,41 +1,28 @@
 import random
-import virq { Config, Guest, Line, Outcome, PriorityLimit, TickPolicy, Timer }
+import virq { Config, ExitReason, Guest, Line, Outcome, TickPolicy, Timer, TraceEntry }
 import ./helpers { lines_in_slots, read_trace }
-import ./model { Model }
-
-// A line's number is taken modulo the number of lines.
-type Step =
-  | raise(u8)
-  | lower(u8)
-  | mask(u8)
-  | unmask(u8)
-  | wait(u8)
-  | switch  // Preempts a running guest, or resumes a runnable one.
-  | acknowledge
-  | complete
-  | limit(PriorityLimit)
-  | halt
+import ./host_model { HostModel }
+import ./model { Model, Step }
 
 // Takes a step in both, and returns what the guest said that it did to it.
 fn take_step(edit guest: Guest, edit model: Model, step: Step) -> Outcome? {
-  count = model.config.lines.size
   match step {
-    :raise(n) | :lower(n) if model.is_timer(Int(n) % count) => {}
+    :raise(n) | :lower(n) if model.is_timer(model.line(n)) => {}
     :raise(n) => {
-      model.signaled.add(Int(n) % count)
-      return guest.raise(Int(n) % count)
+      model.signaled.add(model.line(n))
+      return guest.raise(model.line(n))
     }
     :lower(n) => {
-      model.lower(Int(n) % count)
-      guest.lower(Int(n) % count)
+      model.lower(model.line(n))
+      guest.lower(model.line(n))
     }
     :mask(n) => {
-      model.masked.add(Int(n) % count)
-      guest.mask(Int(n) % count)
+      model.masked.add(model.line(n))
+      guest.mask(model.line(n))
     }
     :unmask(n) => {
-      _ = model.masked.swap_remove(Int(n) % count)
-      return guest.unmask(Int(n) % count)
+      _ = model.masked.swap_remove(model.line(n))
+      return guest.unmask(model.line(n))
     }
     :wait(time) => {
       for _ in 0..Int(time) { model.pass_nanosecond() }
@@ -84,7 +71,17 @@ fn expect_same_state(guest: Guest, model: Model) {
   }
 }
 
-fn check_step(edit guest: Guest, edit model: Model, step: Step) {
+fn expect_same_records(guest: Guest, trace: [TraceEntry], host: HostModel, model: Model) {
+  expect trace == host.events.map(event => TraceEntry { at: model.now, event })
+  expect guest.loaded_slots() == host.slots(model)
+  expect guest.total_exits() == host.exits.size
+  for reason in ExitReason.all {
+    expect guest.exit_count(reason) == host.exits.count(taken => taken == reason)
+  }
+}
+
+fn check_step(edit guest: Guest, edit model: Model, edit host: HostModel, step: Step) {
+  before = copy model
   slots_before = guest.loaded_slots()
   exits_before = guest.total_exits()
   was_running = guest.state == :running
@@ -92,7 +89,12 @@ fn check_step(edit guest: Guest, edit model: Model, step: Step) {
   expect (outcome == :woke) == model.wake_if_needed()
   expect_same_state(guest, model)
 
-  events = read_trace(edit guest).map(entry => entry.event)
+  trace = read_trace(edit guest)
+  host.follow(step, before, model)
+  expect_same_records(guest, trace, host, model)
+
+  // The rest has to hold whatever the host's model says.
+  events = trace.map(entry => entry.event)
   exits = guest.total_exits() - exits_before
   expect exits == events.count(event => event is :exited(_)) and exits <= Int(was_running)
   if outcome is not none { expect (outcome == :kicked) == (exits == 1) }
@@ -121,9 +123,9 @@ fn check_step(edit guest: Guest, edit model: Model, step: Step) {
 }
 
 fn check_steps(config: Config, steps: [Step]) {
-  var guest = Guest.new(config), model = Model { config, now: config.start }
-  check_step(edit guest, edit model, :switch)
-  for step in steps { check_step(edit guest, edit model, step) }
+  var guest = Guest.new(config), model = Model { config, now: config.start }, host = HostModel {}
+  check_step(edit guest, edit model, edit host, :switch)
+  for step in steps { check_step(edit guest, edit model, edit host, step) }
 }
 
 // Few priorities, so that ties are common.
@@ -173,8 +175,8 @@ test "a guest can't tell the slots from a controller that has none" (seed: u32, 
 test "nor can it over a long run, with few lines or with several banks of them" (seed: u32) {
   var rng = random.new(seed)
   config = random_config(edit rng, [2, 4, 7, 12, 140][rng.below(5)])
-  var guest = Guest.new(config), model = Model { config, now: config.start }
+  var guest = Guest.new(config), model = Model { config, now: config.start }, host = HostModel {}
   for _ in 0..400 {
-    check_step(edit guest, edit model, random_step(edit rng, model.state))
+    check_step(edit guest, edit model, edit host, random_step(edit rng, model.state))
   }
 }
