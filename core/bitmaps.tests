@@ -1,14 +1,11 @@
 fn Bitmaps.wanted_up_to(self, limit: Size) -> List<Rank> {
-  var found = List<Rank>()
-  @each_wanted(rank => {
-    found.push(rank)
-    found.size < limit
-  })
-
+  var found = List<Rank>.filled(limit, 0)
+  (count, _) = @find_wanted(edit found)
+  found.truncate(count)
   found
 }
 
-test "a search finds the most urgent lines first, and stops when it's told to" {
+test "a search finds the most urgent lines first, and stops when it has no more room" {
   var bitmaps = Bitmaps.new(5000)
   for rank in [4999, 64, 3, 4096] { bitmaps.set_pending(rank, true) }
   expect bitmaps.wanted_up_to(9) == [3, 64, 4096, 4999]

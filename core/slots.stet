@@ -33,18 +33,8 @@ pub fn Slots.can_wait(self, rank: Rank) -> Bool {
 // that can only be the one that was least urgent.
 pub fn Slots.load(edit self, bitmaps: Bitmaps) -> Rank? {
   least_urgent = copy @in_use().last()
-  @clear()
-  bitmaps.each_wanted(rank => {
-    if @end == @ranks.size {
-      @has_overflow = true
-      return false
-    }
-
-    @ranks[@end] = rank
-    @end += 1
-    true
-  })
-
+  @start = 0
+  (@end, @has_overflow) = bitmaps.find_wanted(edit @ranks)
   rank = try least_urgent
   if @can_wait(rank) and bitmaps.is_wanted(rank) { rank } else { none }
 }
