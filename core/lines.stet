@@ -23,12 +23,23 @@ pub type Lines { by_rank: List<RankedLine>, rank_by_number: List<Rank> }
     line.number < @rank_by_number.size and @rank_by_number[line.number] == rank
   }
 
+  // The ranks are in order of priority, and a tie goes to the lower number.
+  claim every later in 0..@by_rank.size {
+    every earlier in 0..later { comes_before(@by_rank[earlier], @by_rank[later]) }
+  }
+
 pub fn Lines.new(declared: [Line]) -> Lines {
+  claim result.count() == declared.size
+  claim every rank in 0..declared.size {
+    line = result.at(rank)
+    declared[line.number] == Line { priority: line.priority, trigger: line.trigger }
+  }
+
   var by_rank = List.filled_by(declared.size, number => {
     RankedLine { number, priority: declared[number].priority, trigger: declared[number].trigger }
   })
 
-  // The sort is stable, so a tie goes to the lower line number.
+  // The sort is stable, which settles the ties.
   by_rank.sort_by_int(line => Int(line.priority))
 
   var rank_by_number = List<Rank>.filled(declared.size, 0)
@@ -39,3 +50,9 @@ pub fn Lines.new(declared: [Line]) -> Lines {
 pub fn Lines.rank_of(self, number: Int) -> Rank? { try @rank_by_number.get(number) }
 
 pub fn Lines.at(self, rank: Rank) -> RankedLine { @by_rank[rank] }
+
+pub spec fn Lines.count(self) -> Int { @by_rank.size }
+
+spec fn comes_before(a: RankedLine, b: RankedLine) -> Bool {
+  a.priority < b.priority or (a.priority == b.priority and a.number < b.number)
+}
