@@ -1,0 +1,171 @@
+// The parts of a guest's interrupt controller, and the steps that a guest's calls are made of.
+//
+// A step may leave the slots or the guest's state out of date, for a later one to mend. That's why
+// the steps aren't methods of Guest, whose claims have to hold whenever one of those is called.
+import ./bitmaps { Bitmaps, Rank }
+import ./exits { ExitReason, Exits }
+import ./handlers { Handlers }
+import ./lines { Lines, PriorityLimit }
+import ./slots { Slots }
+import ./ticks { Nanos }
+import ./trace { Event, Trace, TraceEntry }
+
+// A runnable guest is waiting for a processor, and one that's asleep is waiting for an interrupt.
+pub type State = running | runnable | asleep
+
+// What an arrival did to its guest.
+pub type Outcome =
+  | held    // Nothing. The guest will see it in its own time.
+  | kicked  // The guest was running, and had to exit so that its slots could be loaded again.
+  | woke    // The guest was asleep, and the host should now schedule it.
+
+pub type Controller {
+  pub readonly lines: Lines,
+  pub readonly bitmaps: Bitmaps,
+  pub readonly handlers: Handlers,
+  pub readonly slots: Slots,
+  pub readonly exits: Exits = Exits.new(),
+  trace: Trace,
+}
+
+pub fn Controller.new(take lines: Lines, slot_count: Int, trace_capacity: Size) -> Controller {
+  line_count = lines.count()
+  Controller {
+    lines,
+    bitmaps: Bitmaps.new(line_count),
+    handlers: Handlers.new(line_count),
+    slots: Slots.new(min(slot_count, line_count)),
+    trace: Trace.new(trace_capacity),
+  }
+}
+
+pub fn Controller.line_of(self, rank: Rank) -> Size { @lines.at(rank).number }
+
+pub fn Controller.is_level(self, rank: Rank) -> Bool { @lines.at(rank).trigger == :level }
+
+// Whether a line waits for its handler to end before the host looks at it again.
+pub fn Controller.awaits_resample(self, rank: Rank) -> Bool {
+  @is_level(rank) and @bitmaps.is_active(rank)
+}
+
+// The interrupt that a running guest would take now. If the most urgent can't be taken, no other
+// can.
+pub fn Controller.deliverable(self, limit: PriorityLimit) -> Rank? {
+  rank = try @slots.in_use().first()
+  if @can_interrupt(rank, limit) { rank } else { none }
+}
+
+// Whether a line is urgent enough to pass the guest's limit and interrupt the handler that it's
+// in. An active line never is.
+fn Controller.can_interrupt(self, rank: Rank, limit: PriorityLimit) -> Bool {
+  priority = @lines.at(rank).priority
+  priority < limit and @handlers.yield_to(priority)
+}
+
+// Changing a line
+
+// Makes a line pending that wasn't, and stops or wakes the guest if it has to.
+pub fn Controller.arrive(
+  edit self,
+  rank: Rank,
+  reason: ExitReason,
+  edit state: State,
+  limit: PriorityLimit,
+  now: Nanos,
+) -> Outcome {
+  @bitmaps.set_pending(rank, true)
+  @record(:raised(@line_of(rank)), now)
+  if state != :running { return @wake_for(rank, edit state, limit, now) }
+  if @bitmaps.is_masked(rank) or @awaits_resample(rank) or @slots.can_wait(rank) { return :held }
+  @exit_and_reload(reason, now)
+  :kicked
+}
+
+// A sleeping guest had nothing that it could take, so only the line that changed can wake it.
+pub fn Controller.wake_for(
+  edit self,
+  rank: Rank,
+  edit state: State,
+  limit: PriorityLimit,
+  now: Nanos,
+) -> Outcome {
+  if state != :asleep or @bitmaps.is_masked(rank) { return :held }
+  if not @bitmaps.is_pending(rank) or not @can_interrupt(rank, limit) { return :held }
+  state = :runnable
+  @record(:woke(@line_of(rank)), now)
+  :woke
+}
+
+// Stops a line being pending that was.
+pub fn Controller.withdraw(edit self, rank: Rank, now: Nanos) {
+  @bitmaps.set_pending(rank, false)
+  @record(:lowered(@line_of(rank)), now)
+  if not @bitmaps.is_active(rank) and @slots.in_use().has(rank) {
+    @exit_and_reload(:withdrawal, now)
+  }
+}
+
+pub inline fn Controller.set_masked(edit self, rank: Rank, is_on: Bool) {
+  @bitmaps.set_masked(rank, is_on)
+}
+
+// Starts the handler of the line that's deliverable.
+pub inline fn Controller.enter_handler(edit self, rank: Rank, stays_pending: Bool, now: Nanos) {
+  @bitmaps.activate(rank, stays_pending)
+  @handlers.enter(rank, @lines.at(rank).priority)
+  @record(:delivered(@line_of(rank)), now)
+}
+
+// Ends the innermost handler, if there is one.
+pub inline fn Controller.leave_handler(edit self, now: Nanos) -> Rank? {
+  rank = try @handlers.leave()
+  @bitmaps.deactivate(rank)
+  line = @line_of(rank)
+  @record(:completed(line), now)
+  if @release_slot(rank) is some(reason) { @exit_and_reload(reason, now) }
+  if @is_level(rank) and @bitmaps.is_pending(rank) { @record(:resampled(line), now) }
+  rank
+}
+
+// Gives up the slot of a line that has just been completed, unless the line is due again. Returns
+// the reason if the host has to step in.
+fn Controller.release_slot(edit self, rank: Rank) -> ExitReason? {
+  if @is_level(rank) { return :resample }
+  position = @slots.in_use().find(rank) else return :unslotted_completion
+  if not @bitmaps.is_wanted(rank) { @slots.free(position) }
+  if @slots.needs_refill() { :refill } else { none }
+}
+
+// Entering and leaving the guest
+
+pub fn Controller.resume(edit self, now: Nanos) {
+  @record(:resumed, now)
+  @load_slots(now)
+}
+
+// An exit that the host deals with at once, so that the guest keeps the processor.
+pub fn Controller.exit_and_reload(edit self, reason: ExitReason, now: Nanos) {
+  @exit(reason, now)
+  @load_slots(now)
+}
+
+// An exit that takes the processor away.
+pub fn Controller.exit_and_unload(edit self, reason: ExitReason, now: Nanos) {
+  @exit(reason, now)
+  @slots.clear()
+}
+
+fn Controller.exit(edit self, reason: ExitReason, now: Nanos) {
+  @exits.add(reason)
+  @record(:exited(reason), now)
+}
+
+fn Controller.load_slots(edit self, now: Nanos) {
+  if @slots.load(@bitmaps) is some(rank) { @record(:pushed_out(@line_of(rank)), now) }
+}
+
+// The trace
+
+pub fn Controller.record(edit self, event: Event, now: Nanos) { @trace.add(now, event) }
+
+pub fn Controller.next_trace_entry(edit self) -> TraceEntry? { @trace.next() }
