@@ -79,7 +79,7 @@ pub inline fn Bitmaps.set_masked(edit self, rank: Rank, is_on: Bool) {
 
 // Makes a line active that wants a slot. It still wants one, so the summary doesn't change.
 pub inline fn Bitmaps.activate(edit self, rank: Rank, stays_pending: Bool) {
-  require @is_wanted(rank)
+  proved require @has_wanted(rank)
   claim @has_active(rank) and @same_active_except(old self, rank)
   claim @has_pending(rank) == stays_pending and @same_pending_except(old self, rank)
   claim @same_masked_except(old self, none)

@@ -6,7 +6,7 @@ import ./bitmaps { Bitmaps, Rank }
 import ./exits { ExitReason, Exits }
 import ./handlers { Handlers }
 import ./lines { Lines, PriorityLimit }
-import ./slots { Slots }
+import ./slots { SlotCount, Slots }
 import ./ticks { Nanos }
 import ./trace { Event, Trace, TraceEntry }
 
@@ -27,8 +27,34 @@ pub type Controller {
   pub readonly exits: Exits = Exits.new(),
   trace: Trace,
 }
+  // Each part has room for the lines, and names no others.
+  claim @bitmaps.capacity() >= @lines.count() and @handlers.capacity() == min(@lines.count(), 256)
+  claim @slots.count() >= min(@lines.count(), 1)
+  claim every rank in @slots.in_use() { rank < @lines.count() }
+  claim every rank: Int {
+    if @bitmaps.has_pending(rank) or @bitmaps.has_active(rank) { rank < @lines.count() }
+  }
 
-pub fn Controller.new(take lines: Lines, slot_count: Int, trace_capacity: Size) -> Controller {
+  // The active lines are just those whose handlers the guest is in.
+  claim every handler in @handlers.entered() {
+    handler.rank < @lines.count()
+      and @bitmaps.has_active(handler.rank)
+      and handler.priority == @lines.at(handler.rank).priority
+  }
+  claim every rank: Int {
+    if @bitmaps.has_active(rank) { @handlers.entered().any(handler => handler.rank == rank) }
+  }
+
+  // Each handler uses up a line and a priority, so there's room for any that can interrupt them.
+  claim every depth, handler in @handlers.entered() {
+    handler.rank + depth < @lines.count() and Int(handler.priority) + depth < 256
+  }
+
+pub fn Controller.new(
+  take lines: Lines,
+  slot_count: SlotCount,
+  trace_capacity: Size,
+) -> Controller {
   line_count = lines.count()
   Controller {
     lines,
@@ -51,6 +77,12 @@ pub fn Controller.awaits_resample(self, rank: Rank) -> Bool {
 // The interrupt that a running guest would take now. If the most urgent can't be taken, no other
 // can.
 pub fn Controller.deliverable(self, limit: PriorityLimit) -> Rank? {
+  proved require @is_loaded()
+  claim if result is some(rank) { @can_take(rank, limit) }
+  claim every other: Int {
+    if @can_take(other, limit) { result is some(rank) and rank <= other }
+  }
+
   rank = try @slots.in_use().first()
   if @can_interrupt(rank, limit) { rank } else { none }
 }
@@ -58,6 +90,9 @@ pub fn Controller.deliverable(self, limit: PriorityLimit) -> Rank? {
 // Whether a line is urgent enough to pass the guest's limit and interrupt the handler that it's
 // in. An active line never is.
 fn Controller.can_interrupt(self, rank: Rank, limit: PriorityLimit) -> Bool {
+  proved require rank < @lines.count()
+  claim result == @is_urgent_enough(rank, limit)
+
   priority = @lines.at(rank).priority
   priority < limit and @handlers.yield_to(priority)
 }
@@ -73,6 +108,8 @@ pub fn Controller.arrive(
   limit: PriorityLimit,
   now: Nanos,
 ) -> Outcome {
+  proved require rank < @lines.count()
+
   @bitmaps.set_pending(rank, true)
   @record(:raised(@line_of(rank)), now)
   if state != :running { return @wake_for(rank, edit state, limit, now) }
@@ -89,6 +126,8 @@ pub fn Controller.wake_for(
   limit: PriorityLimit,
   now: Nanos,
 ) -> Outcome {
+  proved require rank < @lines.count()
+
   if state != :asleep or @bitmaps.is_masked(rank) { return :held }
   if not @bitmaps.is_pending(rank) or not @can_interrupt(rank, limit) { return :held }
   state = :runnable
@@ -98,6 +137,8 @@ pub fn Controller.wake_for(
 
 // Stops a line being pending that was.
 pub fn Controller.withdraw(edit self, rank: Rank, now: Nanos) {
+  proved require rank < @lines.count()
+
   @bitmaps.set_pending(rank, false)
   @record(:lowered(@line_of(rank)), now)
   if not @bitmaps.is_active(rank) and @slots.in_use().has(rank) {
@@ -111,6 +152,8 @@ pub inline fn Controller.set_masked(edit self, rank: Rank, is_on: Bool) {
 
 // Starts the handler of the line that's deliverable.
 pub inline fn Controller.enter_handler(edit self, rank: Rank, stays_pending: Bool, now: Nanos) {
+  proved require @can_take(rank, 256)
+
   @bitmaps.activate(rank, stays_pending)
   @handlers.enter(rank, @lines.at(rank).priority)
   @record(:delivered(@line_of(rank)), now)
@@ -118,6 +161,8 @@ pub inline fn Controller.enter_handler(edit self, rank: Rank, stays_pending: Boo
 
 // Ends the innermost handler, if there is one.
 pub inline fn Controller.leave_handler(edit self, now: Nanos) -> Rank? {
+  claim if (old self).is_loaded() { @is_loaded() }
+
   rank = try @handlers.leave()
   @bitmaps.deactivate(rank)
   line = @line_of(rank)
@@ -139,12 +184,16 @@ fn Controller.release_slot(edit self, rank: Rank) -> ExitReason? {
 // Entering and leaving the guest
 
 pub fn Controller.resume(edit self, now: Nanos) {
+  claim @is_loaded()
+
   @record(:resumed, now)
   @load_slots(now)
 }
 
 // An exit that the host deals with at once, so that the guest keeps the processor.
 pub fn Controller.exit_and_reload(edit self, reason: ExitReason, now: Nanos) {
+  claim @is_loaded()
+
   @exit(reason, now)
   @load_slots(now)
 }
@@ -161,6 +210,8 @@ fn Controller.exit(edit self, reason: ExitReason, now: Nanos) {
 }
 
 fn Controller.load_slots(edit self, now: Nanos) {
+  claim @is_loaded()
+
   if @slots.load(@bitmaps) is some(rank) { @record(:pushed_out(@line_of(rank)), now) }
 }
 
@@ -169,3 +220,20 @@ fn Controller.load_slots(edit self, now: Nanos) {
 pub fn Controller.record(edit self, event: Event, now: Nanos) { @trace.add(now, event) }
 
 pub fn Controller.next_trace_entry(edit self) -> TraceEntry? { @trace.next() }
+
+// Whether the slots are as a running guest needs them.
+pub spec fn Controller.is_loaded(self) -> Bool {
+  @slots.mirror(@bitmaps) and not @slots.needs_refill()
+}
+
+pub spec fn Controller.can_take(self, rank: Int, limit: Int) -> Bool {
+  @bitmaps.has_pending(rank) and not @bitmaps.has_masked(rank) and @is_urgent_enough(rank, limit)
+}
+
+pub spec fn Controller.is_urgent_enough(self, rank: Int, limit: Int) -> Bool {
+  0 <= rank < @lines.count()
+    and @lines.at(rank).priority < limit
+    and every other in 0..@lines.count() {
+      if @bitmaps.has_active(other) { @lines.at(rank).priority < @lines.at(other).priority }
+    }
+}

@@ -6,6 +6,8 @@
 // name those lines. Their state stays in the bitmaps, so losing a slot can't lose an interrupt.
 import ./bitmaps { Bitmaps, Rank }
 
+pub type SlotCount = Int where it >= 1
+
 pub type Slots {
   // The slots in use are ranks[start..end], most urgent first. That's the one that's usually
   // freed, which then takes no copying.
