@@ -36,30 +36,35 @@ pub fn Bitmaps.new(line_count: Size) -> Bitmaps {
 }
 
 pub fn Bitmaps.is_pending(self, rank: Rank) -> Bool {
+  proved require rank < @capacity()
   claim result == @has_pending(rank)
 
   is_set(@banks[rank / 64].pending, rank)
 }
 
 pub fn Bitmaps.is_active(self, rank: Rank) -> Bool {
+  proved require rank < @capacity()
   claim result == @has_active(rank)
 
   is_set(@banks[rank / 64].active, rank)
 }
 
 pub fn Bitmaps.is_masked(self, rank: Rank) -> Bool {
+  proved require rank < @capacity()
   claim result == @has_masked(rank)
 
   is_set(@banks[rank / 64].masked, rank)
 }
 
 pub fn Bitmaps.is_wanted(self, rank: Rank) -> Bool {
+  proved require rank < @capacity()
   claim result == @has_wanted(rank)
 
   is_set(@banks[rank / 64].wanted(), rank)
 }
 
 pub inline fn Bitmaps.set_pending(edit self, rank: Rank, is_on: Bool) {
+  proved require rank < @capacity()
   claim @has_pending(rank) == is_on and @same_pending_except(old self, rank)
   claim @same_active_except(old self, none) and @same_masked_except(old self, none)
 
@@ -69,6 +74,7 @@ pub inline fn Bitmaps.set_pending(edit self, rank: Rank, is_on: Bool) {
 }
 
 pub inline fn Bitmaps.set_masked(edit self, rank: Rank, is_on: Bool) {
+  proved require rank < @capacity()
   claim @has_masked(rank) == is_on and @same_masked_except(old self, rank)
   claim @same_pending_except(old self, none) and @same_active_except(old self, none)
 
@@ -90,6 +96,7 @@ pub inline fn Bitmaps.activate(edit self, rank: Rank, stays_pending: Bool) {
 }
 
 pub inline fn Bitmaps.deactivate(edit self, rank: Rank) {
+  proved require rank < @capacity()
   claim not @has_active(rank) and @same_active_except(old self, rank)
   claim @same_pending_except(old self, none) and @same_masked_except(old self, none)
 

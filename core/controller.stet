@@ -65,12 +65,22 @@ pub fn Controller.new(
   }
 }
 
-pub fn Controller.line_of(self, rank: Rank) -> Size { @lines.at(rank).number }
+pub fn Controller.line_of(self, rank: Rank) -> Size {
+  proved require rank < @lines.count()
 
-pub fn Controller.is_level(self, rank: Rank) -> Bool { @lines.at(rank).trigger == :level }
+  @lines.at(rank).number
+}
+
+pub fn Controller.is_level(self, rank: Rank) -> Bool {
+  proved require rank < @lines.count()
+
+  @lines.at(rank).trigger == :level
+}
 
 // Whether a line waits for its handler to end before the host looks at it again.
 pub fn Controller.awaits_resample(self, rank: Rank) -> Bool {
+  proved require rank < @lines.count()
+
   @is_level(rank) and @bitmaps.is_active(rank)
 }
 
@@ -147,6 +157,8 @@ pub fn Controller.withdraw(edit self, rank: Rank, now: Nanos) {
 }
 
 pub inline fn Controller.set_masked(edit self, rank: Rank, is_on: Bool) {
+  proved require rank < @lines.count()
+
   @bitmaps.set_masked(rank, is_on)
 }
 
@@ -175,6 +187,8 @@ pub inline fn Controller.leave_handler(edit self, now: Nanos) -> Rank? {
 // Gives up the slot of a line that has just been completed, unless the line is due again. Returns
 // the reason if the host has to step in.
 fn Controller.release_slot(edit self, rank: Rank) -> ExitReason? {
+  proved require rank < @lines.count()
+
   if @is_level(rank) { return :resample }
   position = @slots.in_use().find(rank) else return :unslotted_completion
   if not @bitmaps.is_wanted(rank) { @slots.free(position) }

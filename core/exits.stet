@@ -11,12 +11,17 @@ pub type ExitReason =
   | halt
   | preemption
 
-pub type Exits { counts: [Int; ExitReason.all.size] = [0; ExitReason.all.size] }
+pub type Exits {
+  counts: [Int; ExitReason.all.size] = [0; ExitReason.all.size],
+  pub readonly total: Int = 0,
+}
+  claim @total == @counts.sum()
 
 pub fn Exits.new() -> Exits { Exits {} }
 
 pub fn Exits.count(self, reason: ExitReason) -> Int { @counts[Int(reason)] }
 
-pub fn Exits.total(self) -> Int { @counts.sum() }
-
-pub fn Exits.add(edit self, reason: ExitReason) { @counts[Int(reason)] += 1 }
+pub fn Exits.add(edit self, reason: ExitReason) {
+  @counts[Int(reason)] += 1
+  @total += 1
+}

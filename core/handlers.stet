@@ -23,7 +23,7 @@ pub fn Handlers.yield_to(self, priority: Priority) -> Bool {
 }
 
 pub fn Handlers.enter(edit self, rank: Rank, priority: Priority) {
-  proved require @yield_to(priority)
+  proved require @yield_to(priority) and @entered().size < @capacity()
 
   claim @entered() == (old self).entered() + [Handler { rank, priority }]
 

@@ -52,7 +52,11 @@ pub fn Lines.new(declared: [Line]) -> Lines {
 
 pub fn Lines.rank_of(self, number: Int) -> Rank? { try @rank_by_number.get(number) }
 
-pub fn Lines.at(self, rank: Rank) -> RankedLine { @by_rank[rank] }
+pub fn Lines.at(self, rank: Rank) -> RankedLine {
+  proved require rank < @count()
+
+  @by_rank[rank]
+}
 
 pub fn Lines.count(self) -> Size { @by_rank.size }
 

@@ -29,6 +29,7 @@ pub type Ticks {
 }
   claim @counts.delivered + @counts.owed + @counts.merged == @counts.elapsed
   claim if @policy is :repay(_) { @counts.merged == 0 } else { @counts.owed <= 1 }
+  claim @start + @counts.elapsed * @period < 1 << 62
 
 // The first tick elapses one period after the start.
 pub fn Ticks.new(start: Nanos, period: Period, policy: TickPolicy) -> Ticks {

@@ -25,6 +25,7 @@ pub type Trace {
   lost_count: Int = 0,
   first_lost_at: Nanos = 0,
 }
+  claim @size <= @ring.size and (@oldest < @ring.size or @ring.is_empty())
 
 // A capacity of 0 turns tracing off.
 pub fn Trace.new(capacity: Size) -> Trace {
@@ -48,12 +49,16 @@ pub fn Trace.next(edit self) -> TraceEntry? {
 }
 
 fn Trace.lose_oldest(edit self) {
+  proved require @size > 0
+
   entry = @remove_oldest()
   if @lost_count == 0 { @first_lost_at = entry.at }
   @lost_count += 1
 }
 
 fn Trace.remove_oldest(edit self) -> TraceEntry {
+  proved require @size > 0
+
   entry = @ring[@oldest]
   @oldest = @position(1)
   @size -= 1
@@ -62,6 +67,8 @@ fn Trace.remove_oldest(edit self) -> TraceEntry {
 
 // Where the entry is that's this many after the oldest.
 fn Trace.position(self, offset: Size) -> Size {
+  proved require offset <= @ring.size
+
   at = @oldest + offset
   if at < @ring.size { at } else { at - @ring.size }
 }
