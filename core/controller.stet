@@ -110,7 +110,7 @@ fn Controller.can_interrupt(self, rank: Rank, limit: PriorityLimit) -> Bool {
 // Changing a line
 
 // Makes a line pending that wasn't, and stops or wakes the guest if it has to.
-pub fn Controller.arrive(
+pub inline fn Controller.arrive(
   edit self,
   rank: Rank,
   reason: ExitReason,
@@ -205,7 +205,7 @@ pub fn Controller.resume(edit self, now: Nanos) {
 }
 
 // An exit that the host deals with at once, so that the guest keeps the processor.
-pub fn Controller.exit_and_reload(edit self, reason: ExitReason, now: Nanos) {
+pub inline fn Controller.exit_and_reload(edit self, reason: ExitReason, now: Nanos) {
   claim @is_loaded()
 
   @exit(reason, now)
