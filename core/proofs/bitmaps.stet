@@ -23,10 +23,7 @@ proof fn skips_idle_banks(bitmaps: Bitmaps, group: Int, from: Int, to: Int) {
   claim every rank in (group * 64 + from) * 64..(group * 64 + to) * 64 {
     not bitmaps.has_wanted(rank)
   } by {
-    wanted_bit(bitmaps, rank)
-    prove rank / 64 / 64 == group and from <= rank / 64 % 64 < to
     prove not is_set(bitmaps.summary[group], rank / 64 % 64)
-    prove not is_set(bitmaps.summary[rank / 64 / 64], rank / 64)
   }
 }
 
@@ -35,15 +32,8 @@ proof fn skips_idle_lines(bitmaps: Bitmaps, index: Int, from: Int, to: Int) {
   require every k in from..to { not is_set(bitmaps.banks[index].wanted(), k) }
 
   claim every rank in index * 64 + from..index * 64 + to { not bitmaps.has_wanted(rank) } by {
-    wanted_bit(bitmaps, rank)
-    prove rank / 64 == index and from <= rank % 64 < to
     prove not is_set(bitmaps.banks[index].wanted(), rank % 64)
   }
-}
-
-proof fn wanted_bit(bitmaps: Bitmaps, rank: Int) {
-  claim bitmaps.has_wanted(rank)
-    == (0 <= rank < bitmaps.capacity() and is_set(bitmaps.banks[rank / 64].wanted(), rank))
 }
 
 proof fn lowest_bit(word: u64) {
