@@ -120,6 +120,12 @@ pub type Guest {
   claim every pub method except [acknowledge, complete] { @same_active_except(old self, none) }
   claim every pub method except [set_priority_limit] { @priority_limit == old @priority_limit }
 
+  // So do the time and the guest's state.
+  claim every pub method except [advance_to] { @now == old @now }
+  claim every pub method except [advance_to, halt, preempt, raise, resume, unmask] {
+    @state == old @state
+  }
+
   // Only these calls wake a guest, and they say when.
   claim every pub method except [advance_to, raise, unmask] {
     if old @state == :asleep { @state == :asleep }
@@ -150,6 +156,11 @@ pub type Guest {
 // The guest starts out runnable, with nothing pending or masked.
 pub fn Guest.new(config: Config) -> Guest fails ConfigError {
   claim never panics
+  claim fails == (config.timer is some(declared) and not can_work(declared, config.lines))
+  claim if succeeds {
+    result.state == :runnable and result.now == config.start and result.priority_limit == 256
+  }
+
   claim if succeeds {
     every line: Int {
       result.declared(line) == config.lines.get(line)
@@ -614,4 +625,9 @@ spec fn Guest.timer_line(self) -> Int? { @controller.line_of(try @timer?.rank) }
 spec fn Guest.timer_settings(self) -> (Rank?, Nanos, Period, TickPolicy)? {
   timer = try @timer
   (some(timer.rank), timer.ticks.start, timer.ticks.period, timer.ticks.policy)
+}
+
+spec fn can_work(timer: Timer, declared: [Line]) -> Bool {
+  declared.get(timer.line)?.trigger == :level
+    and if timer.policy is :repay(min_gap) { min_gap < timer.period }
 }
