@@ -36,34 +36,34 @@ pub fn Bitmaps.new(line_count: Size) -> Bitmaps {
 }
 
 pub fn Bitmaps.is_pending(self, rank: Rank) -> Bool {
-  proved require rank < @capacity()
+  require rank < @capacity()
   claim result == @has_pending(rank)
 
   is_set(@banks[rank / 64].pending, rank)
 }
 
 pub fn Bitmaps.is_active(self, rank: Rank) -> Bool {
-  proved require rank < @capacity()
+  require rank < @capacity()
   claim result == @has_active(rank)
 
   is_set(@banks[rank / 64].active, rank)
 }
 
 pub fn Bitmaps.is_masked(self, rank: Rank) -> Bool {
-  proved require rank < @capacity()
+  require rank < @capacity()
   claim result == @has_masked(rank)
 
   is_set(@banks[rank / 64].masked, rank)
 }
 
-pub fn Bitmaps.is_wanted(self, rank: Rank) -> Bool {
+internal fn Bitmaps.is_wanted(self, rank: Rank) -> Bool {
   proved require rank < @capacity()
   claim result == @has_wanted(rank)
 
   is_set(@banks[rank / 64].wanted(), rank)
 }
 
-pub inline fn Bitmaps.set_pending(edit self, rank: Rank, is_on: Bool) {
+internal inline fn Bitmaps.set_pending(edit self, rank: Rank, is_on: Bool) {
   proved require rank < @capacity()
   claim @has_pending(rank) == is_on and @same_pending_except(old self, rank)
   claim @same_active_except(old self, none) and @same_masked_except(old self, none)
@@ -73,7 +73,7 @@ pub inline fn Bitmaps.set_pending(edit self, rank: Rank, is_on: Bool) {
   summarize(edit @summary, rank / 64, bank)
 }
 
-pub inline fn Bitmaps.set_masked(edit self, rank: Rank, is_on: Bool) {
+internal inline fn Bitmaps.set_masked(edit self, rank: Rank, is_on: Bool) {
   proved require rank < @capacity()
   claim @has_masked(rank) == is_on and @same_masked_except(old self, rank)
   claim @same_pending_except(old self, none) and @same_active_except(old self, none)
@@ -84,7 +84,7 @@ pub inline fn Bitmaps.set_masked(edit self, rank: Rank, is_on: Bool) {
 }
 
 // Makes a line active that wants a slot. It still wants one, so the summary doesn't change.
-pub inline fn Bitmaps.activate(edit self, rank: Rank, stays_pending: Bool) {
+internal inline fn Bitmaps.activate(edit self, rank: Rank, stays_pending: Bool) {
   proved require @has_wanted(rank)
   claim @has_active(rank) and @same_active_except(old self, rank)
   claim @has_pending(rank) == stays_pending and @same_pending_except(old self, rank)
@@ -95,7 +95,7 @@ pub inline fn Bitmaps.activate(edit self, rank: Rank, stays_pending: Bool) {
   bank.pending = with_bit(bank.pending, rank, stays_pending)
 }
 
-pub inline fn Bitmaps.deactivate(edit self, rank: Rank) {
+internal inline fn Bitmaps.deactivate(edit self, rank: Rank) {
   proved require rank < @capacity()
   claim not @has_active(rank) and @same_active_except(old self, rank)
   claim @same_pending_except(old self, none) and @same_masked_except(old self, none)
@@ -163,7 +163,7 @@ pub inline fn Bitmaps.find_wanted(self, edit found: [Rank]) -> (Size, Bool) {
 }
 
 // The number of lines, rounded up to whole banks.
-pub spec fn Bitmaps.capacity(self) -> Int { @banks.size * 64 }
+pub fn Bitmaps.capacity(self) -> Int { @banks.size * 64 }
 
 // These four are false of a rank that no line has.
 pub spec fn Bitmaps.has_pending(self, rank: Int) -> Bool {

@@ -2,6 +2,9 @@
 //
 // A step may leave the slots or the guest's state out of date, for a later one to mend. That's why
 // the steps aren't methods of Guest, whose claims have to hold whenever one of those is called.
+//
+// No `pub` function in this package has a `proved require`, since every program that imports it
+// would then have to prove that again. A plain `require` is proved here, once.
 import ./bitmaps { Bitmaps, Rank }
 import ./exits { ExitReason, Exits }
 import ./handlers { Handlers }
@@ -66,20 +69,20 @@ pub fn Controller.new(
 }
 
 pub fn Controller.line_of(self, rank: Rank) -> Size {
-  proved require rank < @lines.count()
+  require rank < @lines.count()
 
   @lines.at(rank).number
 }
 
 pub fn Controller.is_level(self, rank: Rank) -> Bool {
-  proved require rank < @lines.count()
+  require rank < @lines.count()
 
   @lines.at(rank).trigger == :level
 }
 
 // Whether a line waits for its handler to end before the host looks at it again.
 pub fn Controller.awaits_resample(self, rank: Rank) -> Bool {
-  proved require rank < @lines.count()
+  require rank < @lines.count()
 
   @is_level(rank) and @bitmaps.is_active(rank)
 }
@@ -87,10 +90,9 @@ pub fn Controller.awaits_resample(self, rank: Rank) -> Bool {
 // The interrupt that a running guest would take now. If the most urgent can't be taken, no other
 // can.
 pub fn Controller.deliverable(self, limit: PriorityLimit) -> Rank? {
-  proved require @is_loaded()
-  claim if result is some(rank) { @can_take(rank, limit) }
+  claim if @is_loaded() and result is some(rank) { @can_take(rank, limit) }
   claim every other: Int {
-    if @can_take(other, limit) { result is some(rank) and rank <= other }
+    if @is_loaded() and @can_take(other, limit) { result is some(rank) and rank <= other }
   }
 
   rank = try @slots.in_use().first()
@@ -118,7 +120,7 @@ pub inline fn Controller.arrive(
   limit: PriorityLimit,
   now: Nanos,
 ) -> Outcome {
-  proved require rank < @lines.count()
+  require rank < @lines.count()
 
   @bitmaps.set_pending(rank, true)
   @record(:raised(@line_of(rank)), now)
@@ -136,7 +138,7 @@ pub fn Controller.wake_for(
   limit: PriorityLimit,
   now: Nanos,
 ) -> Outcome {
-  proved require rank < @lines.count()
+  require rank < @lines.count()
 
   if state != :asleep or @bitmaps.is_masked(rank) { return :held }
   if not @bitmaps.is_pending(rank) or not @can_interrupt(rank, limit) { return :held }
@@ -147,7 +149,7 @@ pub fn Controller.wake_for(
 
 // Stops a line being pending that was.
 pub fn Controller.withdraw(edit self, rank: Rank, now: Nanos) {
-  proved require rank < @lines.count()
+  require rank < @lines.count()
 
   @bitmaps.set_pending(rank, false)
   @record(:lowered(@line_of(rank)), now)
@@ -157,14 +159,16 @@ pub fn Controller.withdraw(edit self, rank: Rank, now: Nanos) {
 }
 
 pub inline fn Controller.set_masked(edit self, rank: Rank, is_on: Bool) {
-  proved require rank < @lines.count()
+  require rank < @lines.count()
 
   @bitmaps.set_masked(rank, is_on)
 }
 
 // Starts the handler of the line that's deliverable.
 pub inline fn Controller.enter_handler(edit self, rank: Rank, stays_pending: Bool, now: Nanos) {
-  proved require @can_take(rank, 256)
+  require rank < @lines.count() and rank < @bitmaps.capacity()
+  require @bitmaps.is_pending(rank) and not @bitmaps.is_masked(rank)
+  require @handlers.yield_to(@lines.at(rank).priority)
 
   @bitmaps.activate(rank, stays_pending)
   @handlers.enter(rank, @lines.at(rank).priority)

@@ -22,8 +22,8 @@ pub fn Handlers.yield_to(self, priority: Priority) -> Bool {
   @depth == 0 or priority < @stack[@depth - 1].priority
 }
 
-pub fn Handlers.enter(edit self, rank: Rank, priority: Priority) {
-  proved require @yield_to(priority) and @entered().size < @capacity()
+internal fn Handlers.enter(edit self, rank: Rank, priority: Priority) {
+  proved require @yield_to(priority) and @depth < @stack.size
 
   claim @entered() == (old self).entered() + [Handler { rank, priority }]
 

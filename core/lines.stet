@@ -53,7 +53,7 @@ pub fn Lines.new(declared: [Line]) -> Lines {
 pub fn Lines.rank_of(self, number: Int) -> Rank? { try @rank_by_number.get(number) }
 
 pub fn Lines.at(self, rank: Rank) -> RankedLine {
-  proved require rank < @count()
+  require rank < @count()
 
   @by_rank[rank]
 }

@@ -34,7 +34,7 @@ pub fn Slots.can_wait(self, rank: Rank) -> Bool {
 // Replaces what's in the slots with the most urgent lines that want one. Returns the line
 // that was pushed out, if any. The slots are loaded after each arrival that belongs in them, so
 // that can only be the one that was least urgent.
-pub fn Slots.load(edit self, bitmaps: Bitmaps) -> Rank? {
+internal fn Slots.load(edit self, bitmaps: Bitmaps) -> Rank? {
   proved require every rank in @in_use() { rank < bitmaps.capacity() }
   claim @mirror(bitmaps)
   claim @in_use().size == @count() or not @has_overflow
