@@ -24,5 +24,6 @@ SPEC.md leaves these open. Each has the answer that the package gives today.
 - A tick is delivered when the guest acknowledges it, and is owed until then. The minimum gap runs from that moment.
 - The timer's line has to be a level line, and devices can't raise or lower it.
 - Lag is the period times the ticks that weren't delivered, so under merging a missed tick adds to it for good.
+- `lowered` is only traced for a level line that was asserted, and `resampled` for one that still is. The timer's line is traced as `raised` when a tick falls due, and never as `coalesced` or `lowered`.
 - A full trace overwrites its oldest entries, and the reader gets one `lost` entry that counts them.
 - Times are nanoseconds below 2^62, about 146 years. A deadline past that is reported as none.

@@ -69,18 +69,39 @@ Priorities run from 0, the most urgent, to 255, and are fixed when the guest is 
 | `mask_change`, `halt`, `preemption` | A line is masked or unmasked, it falls asleep, or it's preempted. |
 
 ## What's proved
-These hold for every call that returns. That no call panics is only tested.
-- A raised line is pending, and stays so until the guest takes that line or it's lowered, whatever happens to the slots.
-- A line that's masked when it arrives doesn't wake its guest, and nor does a masked timer. The only other call that wakes one is `unmask`, for a line that's pending.
-- Under repayment, ticks delivered plus ticks owed equal the periods that have passed since the guest's start.
-- Each delivery of the timer's line counts as one tick, and nothing else does.
-- A refused call changes nothing.
+These hold for every `Config` and every order of calls. A guest *could take* a line that's pending, isn't masked, and is more urgent than its limit and than every handler that it's in.
+
+**Interrupts**
+- A raised line is pending, whatever happens to the slots. An edge stays pending until the guest takes it, and a level line until it's lowered. Nothing else makes a device's line pending.
+- `acknowledge` returns the most urgent line that the guest could take, with a tie going to the lower line, and none only if there's no such line. So a masked line is never delivered.
+- `complete` ends the innermost handler. If that line is still pending, the guest could take it again at once, unless it's masked or the limit holds it back.
+- A mask stays until it's removed, a handler until it's completed, and the limit until it's set again.
+- A running guest's slots have the most urgent of the lines that are active, or pending and not masked. They're only empty if there are none.
+
+**Sleep**
+- A sleeping guest has nothing that it could take. It wakes in the call that gives it something and in no other, so never for a masked line, and just that call returns `:woke`.
+- `halt` puts a guest to sleep just if it has nothing to take.
+
+**Ticks**
+- Under repayment, ticks delivered plus ticks owed equal the periods that have passed since the guest's start, and no two are delivered closer together than the minimum gap.
+- Each delivery of the timer's line counts as one tick, and nothing else does. That line is pending whenever a tick is owed and the gap has passed, and at no other time.
+- It becomes pending at `next_deadline()` and no sooner. While there's no deadline, passing time gives the guest nothing new to take.
+- Lag is the period times the ticks that weren't delivered.
+
+**Calls**
+- No call panics, unless a guest has taken 2^63 exits or its trace has lost that many entries unread. Those counts are the three guards that `stet add` reports.
+- A call is refused only if it names no line, raises or lowers the timer's, comes in the wrong state, has no handler to complete or turns time back. It then changes nothing. A `Config` is refused only if its timer has no level line, or a gap that isn't shorter than the period.
 - The calls in the table from `resume` to `unmask`, and reading the trace, never allocate.
 
-The minimum gap between repaid ticks is checked on every delivery, and it's proved that no tick gets past that check. That the check never trips, which would panic, is only tested.
+The proofs stop at the package's edge. Times are the ones given to `advance_to`, so the gap only holds on a real clock if the host calls that first, and a guest that woke only runs if the host resumes it. `Guest.new` and `loaded_slots` allocate, and can run out of memory.
 
 ## What's only tested
-The rest is tested by examples, and by running generated steps against a plain controller that has no slots or bitmaps (tests/model.tests). That covers the order of delivery, what's in the slots, that a mask stays until it's removed, the priority limit, that a guest does wake when it should, resampling, deadlines, lag, exits and the trace.
+- The trace, and the exits and their counts.
+- Whether an arrival that doesn't wake the guest returns `:kicked` or `:held`.
+- That each exit which keeps the guest running fills the slots, that the host leaves them alone between exits, and what `loaded_slots` reports.
+- Which `Refusal` or `ConfigError` is given.
+
+Besides the examples, generated steps are run against a plain controller that has no slots or bitmaps (tests/model.tests). A model of the host (tests/host_model.tests) says exactly which trace entries, exits and slots each step should give. test/importer.sh releases a program that imports the package.
 
 ## Speed
 bench/main.stet times an interrupt from `raise` to `complete`. On one core of a shared x86-64 machine, that takes about 20 ns with up to 1,024 lines, 40 ns with 65,536 and 300 ns with a million. Tracing adds about 6 ns. Counting missed ticks takes the same time however many there are.
