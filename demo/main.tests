@@ -43,3 +43,13 @@ test "the repaying guest catches up, the merging one doesn't, and the masked lin
       merging: 8 tick, 11 resample, 2 preemption
     """
 }
+
+test "time still passes once every guest is asleep" {
+  var host = Host.new()
+  host.machines.truncate(1)
+  host.queue.retain(id => id == sleeper)
+  host.schedule(0)
+  host.advance_to(time_slice)
+  host.schedule(time_slice)
+  expect host.next_event(time_slice) == burst_time
+}
