@@ -1,4 +1,5 @@
 import system { FakeLog, FakeStdout }
+import virq { Period }
 
 test "the repaying guest catches up, the merging one doesn't, and the masked line wakes nobody" {
   var stdout = FakeStdout.new()
@@ -52,4 +53,38 @@ test "time still passes once every guest is asleep" {
   host.advance_to(time_slice)
   host.schedule(time_slice)
   expect host.next_event(time_slice) == burst_time
+}
+
+// A guest's timer has a period of this many milliseconds, or with 0 it has no timer.
+type Milliseconds = Int where 0 <= it <= 12
+data Tenant { is_busy: Bool, period: Milliseconds, repays: Bool }
+
+fn host_of(tenants: [Tenant]) -> Host {
+  var host = Host { machines: [], queue: Deque() }
+  for id, tenant in tenants {
+    policy: TickPolicy = if tenant.repays { :repay(250 * microsecond) } else { :merge }
+    timer =
+      Period.of(tenant.period * millisecond).map(period => Timer { line: clock, period, policy })
+    guest = Guest.new(Config { lines, timer })
+    host.machines.push(Machine { name: "{id}", guest, is_busy: tenant.is_busy })
+    host.queue.push_back(id)
+  }
+
+  host
+}
+
+test "with any mix of guests, time moves on and skips nothing that's due" (tenants: List<Tenant>) {
+  var host = host_of(tenants), now: Nanos = 0
+  while now <= end_time {
+    host.advance_to(now)
+    host.schedule(now)
+    next = host.next_event(now)
+    expect next > now
+    for machine in host.machines {
+      if machine.guest.next_deadline() is some(deadline) { expect next <= deadline }
+      if machine.guest.state == :running { expect next <= host.slice_end }
+    }
+
+    now = next
+  }
 }
