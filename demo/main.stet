@@ -91,7 +91,8 @@ fn run_handlers(edit guest: Guest) {
 
 // The next time at which anything happens.
 fn Host.next_event(self, now: Nanos) -> Nanos {
-  var next = min(@slice_end, (now + 1).round_up(report_interval))
+  var next = (now + 1).round_up(report_interval)
+  if not @queue.is_empty() { next = min(next, @slice_end) }  // An idle processor has no slice.
   if now < burst_time { next = min(next, burst_time) }
   for machine in @machines {
     if machine.guest.next_deadline() is some(deadline) { next = min(next, deadline) }
