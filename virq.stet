@@ -456,18 +456,21 @@ pub fn Guest.unmask(edit self, line: Int) -> ignorable Outcome fails Refusal {
 // What anyone can read
 
 pub fn Guest.is_pending(self, line: Int) -> Bool fails Refusal {
+  claim never panics
   claim if @declared(line) is none { fails } else { succeeds and result == @has_pending(line) }
 
   @controller.bitmaps.is_pending(@rank_of(line))
 }
 
 pub fn Guest.is_active(self, line: Int) -> Bool fails Refusal {
+  claim never panics
   claim if @declared(line) is none { fails } else { succeeds and result == @has_active(line) }
 
   @controller.bitmaps.is_active(@rank_of(line))
 }
 
 pub fn Guest.is_masked(self, line: Int) -> Bool fails Refusal {
+  claim never panics
   claim if @declared(line) is none { fails } else { succeeds and result == @has_masked(line) }
 
   @controller.bitmaps.is_masked(@rank_of(line))
@@ -475,17 +478,28 @@ pub fn Guest.is_masked(self, line: Int) -> Bool fails Refusal {
 
 // What's in the slots, most urgent first. They're empty unless the guest is running.
 pub fn Guest.loaded_slots(self) -> List<Slot> {
+  claim never panics
+
   @controller.slots.in_use()
     .map(rank => Slot { line: @controller.line_of(rank), state: @slot_state(rank) })
 }
 
 // How often the guest has stopped for one reason, so that its host could work.
-pub fn Guest.exit_count(self, reason: ExitReason) -> Int { @controller.exits.count(reason) }
+pub fn Guest.exit_count(self, reason: ExitReason) -> Int {
+  claim never panics
 
-pub fn Guest.total_exits(self) -> Int { @controller.exits.total }
+  @controller.exits.count(reason)
+}
+
+pub fn Guest.total_exits(self) -> Int {
+  claim never panics
+
+  @controller.exits.total
+}
 
 // These are all 0 for a guest with no timer.
 pub fn Guest.tick_counts(self) -> TickCounts {
+  claim never panics
   claim if @timer is some(timer) and timer.ticks.policy is :repay(_) {
     result.delivered + result.owed == (@now - timer.ticks.start) / timer.ticks.period
   }
@@ -496,6 +510,7 @@ pub fn Guest.tick_counts(self) -> TickCounts {
 // How far behind the guest's clock is, if it adds one period for each tick that it takes.
 // Repayment brings this back to 0, and merging doesn't.
 pub fn Guest.clock_lag(self) -> Nanos {
+  claim never panics
   claim if @timer is some(timer) {
     result == (@tick_counts().elapsed - @tick_counts().delivered) * timer.ticks.period
   }
