@@ -23,7 +23,7 @@ fn main() {
       _ = guest.complete()
     }
 
-    if guest.clock_lag() == 0 { break }
+    if guest.tick_counts().owed == 0 { break }
     guest.advance_to(guest.next_deadline() else break)
   }
 }
@@ -57,7 +57,7 @@ A `Guest` has one processor, and is running, runnable or asleep. Keep one for ea
 
 `raise`, `unmask` and `advance_to` return `:woke` if you should put the guest on your run queue, `:kicked` if it was running and had to exit, and otherwise `:held`. A call fails with a `Refusal` if it names no line, comes in the wrong state or turns time back.
 
-Priorities run from 0, the most urgent, to 255, and are fixed when the guest is made. A tie goes to the lower line, and only a more urgent priority interrupts a handler. The timer's policy is `:merge`, which delivers missed ticks as one, or `:repay(min_gap)`, which delivers them all.
+Priorities run from 0, the most urgent, to 255, and are fixed when the guest is made. A tie goes to the lower line, and only a more urgent priority interrupts a handler. The timer's policy is `:merge`, which delivers missed ticks as one and so never makes up the lag, or `:repay(min_gap)`, which delivers them all.
 
 | Exit | When a running guest takes it |
 |-|-|
