@@ -5,8 +5,11 @@ SPEC.md leaves these open. Each has the answer that the package gives today.
 
 - **Does the minimum gap also hold back a tick that isn't late?** Yes. Under repayment it separates every two deliveries, since a guest can't tell a repaid tick from a punctual one.
 - **What if the minimum gap isn't shorter than the period?** The guest is refused, since its clock could never catch up.
-- **Is there a limit on the ticks that a guest can be owed?** No. Dropping any would break rule 4, so a guest that masks its timer for an hour is owed that hour.
+- **Is there a limit on the ticks that a guest can be owed?** No. Dropping any would break rule 4, so a guest that masks its timer for an hour is owed that hour. If its handler takes as long as the gap, or the gap is 0, every less urgent line waits until all of that is repaid.
+- **Does repayment always catch up?** No. A guest gets at most one tick in each gap while it runs, so its lag keeps growing if its share of the processor is well below the gap divided by the period.
 - **Does "masked" include the guest's priority limit?** Yes. Neither a masked line nor one that the limit holds back wakes the guest.
+- **Should a priority limit or a time that's out of range be refused, like a line that doesn't exist?** It isn't. Their types rule it out, so a host that passes on a guest's number without checking it panics.
+- **Should the counts of exits and lost trace entries stop or wrap at 2^63?** They panic there, which takes centuries, but it keeps a host from saying `must not panic`.
 
 ## Rules that must always hold
 1. No interrupt is lost. One that's pushed out of a slot, or arrives while its guest is away, stays pending until the guest takes it or its device withdraws it.
@@ -24,6 +27,6 @@ SPEC.md leaves these open. Each has the answer that the package gives today.
 - A tick is delivered when the guest acknowledges it, and is owed until then. The minimum gap runs from that moment.
 - The timer's line has to be a level line, and devices can't raise or lower it.
 - Lag is the period times the ticks that weren't delivered, so under merging a missed tick adds to it for good.
-- `lowered` is only traced for a level line that was asserted, and `resampled` for one that still is. The timer's line is traced as `raised` when a tick falls due, and never as `coalesced` or `lowered`.
+- `lowered` is only traced for a level line that was asserted, and `resampled` for one that still is. The timer's line is traced as `raised` when it becomes pending, at the time given to `advance_to`, and never as `coalesced` or `lowered`. So a tick that falls due while the line is pending has no `raised` of its own.
 - A full trace overwrites its oldest entries, and the reader gets one `lost` entry that counts them.
 - Times are nanoseconds below 2^62, about 146 years. A deadline past that is reported as none.

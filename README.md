@@ -57,6 +57,8 @@ A `Guest` has one processor, and is running, runnable or asleep. Keep one for ea
 
 `raise`, `unmask` and `advance_to` return `:woke` if you should put the guest on your run queue, `:kicked` if it was running and had to exit, and otherwise `:held`. A call fails with a `Refusal` if it names no line, comes in the wrong state or turns time back.
 
+**A number that's outside its type's range isn't refused: it panics in your code.** A priority limit runs from 0 to 256, a time from 0 to below 2^62, and a period or a count of slots from 1. So check one that comes from a guest or a file first, as in `PriorityLimit.of(n) else …`.
+
 Priorities run from 0, the most urgent, to 255, and are fixed when the guest is made. A tie goes to the lower line, and only a more urgent priority interrupts a handler. The timer's policy is `:merge`, which delivers missed ticks as one and so never makes up the lag, or `:repay(min_gap)`, which delivers them all.
 
 | Exit | When a running guest takes it |
@@ -76,7 +78,7 @@ These hold for every `Config` and every order of calls. A guest *could take* a l
 - `acknowledge` returns the most urgent line that the guest could take, with a tie going to the lower line, and none only if there's no such line. So a masked line is never delivered.
 - `complete` ends the innermost handler. If that line is still pending, the guest could take it again at once, unless it's masked or the limit holds it back.
 - A mask stays until it's removed, a handler until it's completed, and the limit until it's set again.
-- A running guest's slots have the most urgent of the lines that are active, or pending and not masked. They're only empty if there are none.
+- A running guest's slots have the most urgent of the lines that are active, or pending and not masked. They're only empty if there are none, and no more than `slot_count` are used.
 
 **Sleep**
 - A sleeping guest has nothing that it could take. It wakes in the call that gives it something and in no other, so never for a masked line, and just that call returns `:woke`.
@@ -89,7 +91,7 @@ These hold for every `Config` and every order of calls. A guest *could take* a l
 - Lag is the period times the ticks that weren't delivered.
 
 **Calls**
-- No call panics, unless a guest has taken 2^63 exits or its trace has lost that many entries unread. Those counts are the three guards that `stet add` reports.
+- No call panics on arguments that fit their types, unless a guest has taken 2^63 exits or its trace has lost that many entries unread. Those counts are the three guards that `stet add` reports. Because of them, a host can say `must only panic explicitly`, but not `must not panic`.
 - A call is refused only if it names no line, raises or lowers the timer's, comes in the wrong state, has no handler to complete or turns time back. It then changes nothing. A `Config` is refused only if its timer has no level line, or a gap that isn't shorter than the period.
 - The calls in the table from `resume` to `unmask`, and reading the trace, never allocate.
 
@@ -98,10 +100,11 @@ The proofs stop at the package's edge. Times are the ones given to `advance_to`,
 ## What's only tested
 - The trace, and the exits and their counts.
 - Whether an arrival that doesn't wake the guest returns `:kicked` or `:held`.
-- That each exit which keeps the guest running fills the slots, that the host leaves them alone between exits, and what `loaded_slots` reports.
+- That `resume`, and each exit which keeps the guest running, fills the slots, that the host leaves them alone between exits, and what `loaded_slots` reports.
+- That there's no deadline while the timer is masked, and the `merged` count in `tick_counts()`.
 - Which `Refusal` or `ConfigError` is given.
 
 Besides the examples, generated steps are run against a plain controller that has no slots or bitmaps (tests/model.tests). A model of the host (tests/host_model.tests) says exactly which trace entries, exits and slots each step should give. test/importer.sh releases a program that imports the package.
 
 ## Speed
-bench/main.stet times an interrupt from `raise` to `complete`. On one core of a shared x86-64 machine, that takes about 20 ns with up to 1,024 lines, 40 ns with 65,536 and 300 ns with a million. Tracing adds about 6 ns. Counting missed ticks takes the same time however many there are.
+bench/main.stet times an interrupt from `raise` to `complete`. With four slots, on one core of a shared x86-64 machine, that takes about 20 ns with up to 1,024 lines, 40 ns with 65,536 and 300 ns with a million. Tracing adds about 6 ns. An exit loads every slot again, so it takes longer when more are in use. Counting missed ticks takes the same time however many there are.
