@@ -3,11 +3,6 @@
 ## Open questions
 SPEC.md leaves these open. Each has the answer that the package gives today.
 
-- **Does the minimum gap also hold back a tick that isn't late?** Yes. Under repayment it separates every two deliveries, since a guest can't tell a repaid tick from a punctual one.
-- **What if the minimum gap isn't shorter than the period?** The guest is refused, since its clock could never catch up.
-- **Is there a limit on the ticks that a guest can be owed?** No. Dropping any would break rule 4, so a guest that masks its timer for an hour is owed that hour. If its handler takes as long as the gap, or the gap is 0, every less urgent line waits until all of that is repaid.
-- **Does repayment always catch up?** No. A guest gets at most one tick in each gap while it runs, so its lag keeps growing if its share of the processor is well below the gap divided by the period.
-- **Does "masked" include the guest's priority limit?** Yes. Neither a masked line nor one that the limit holds back wakes the guest.
 - **Should a priority limit or a time that's out of range be refused, like a line that doesn't exist?** It isn't. Their types rule it out, so a host that passes on a guest's number without checking it panics.
 - **Should the counts of exits and lost trace entries stop or wrap at 2^63?** They panic there, which takes centuries, but it keeps a host from saying `must not panic`.
 
@@ -23,8 +18,12 @@ SPEC.md leaves these open. Each has the answer that the package gives today.
 - A new guest is runnable, with nothing pending or masked, and its first tick elapses one period after its `start`.
 - Edges that arrive before the guest has taken the first are delivered as one. Lowering an edge line does nothing.
 - An active interrupt competes for a slot like a pending one, so handlers can nest deeper than there are slots.
+- A line that the priority limit holds back doesn't wake its guest, just as a masked one doesn't.
 - A guest that halts inside a handler wakes only for something more urgent than that handler.
 - A tick is delivered when the guest acknowledges it, and is owed until then. The minimum gap runs from that moment.
+- Under repayment the minimum gap separates every two ticks, late or not, since a guest can't tell a repaid tick from a punctual one.
+- A minimum gap that isn't shorter than the period is refused, since the guest's clock could never catch up.
+- Owed ticks have no cap, since dropping any would break rule 4, and repayment needn't catch up.
 - The timer's line has to be a level line, and devices can't raise or lower it.
 - Lag is the period times the ticks that weren't delivered, so under merging a missed tick adds to it for good.
 - `lowered` is only traced for a level line that was asserted, and `resampled` for one that still is. The timer's line is traced as `raised` when it becomes pending, at the time given to `advance_to`, and never as `coalesced` or `lowered`. So a tick that falls due while the line is pending has no `raised` of its own.

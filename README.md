@@ -61,6 +61,10 @@ A `Guest` has one processor, and is running, runnable or asleep. Keep one for ea
 
 Priorities run from 0, the most urgent, to 255, and are fixed when the guest is made. A tie goes to the lower line, and only a more urgent priority interrupts a handler. The timer's policy is `:merge`, which delivers missed ticks as one and so never makes up the lag, or `:repay(min_gap)`, which delivers them all.
 
+Before you choose `:repay` and a gap, weigh two things:
+- **Owed ticks have no cap.** A guest that's away for an hour, or masks its timer for that long, is owed the whole hour. If the gap is 0, or its handler takes as long as the gap, every less urgent line waits until all of that is repaid.
+- **Repayment needn't catch up.** A guest gets at most one tick in each gap while it runs, so its lag keeps growing if its share of the processor is well below the gap divided by the period.
+
 | Exit | When a running guest takes it |
 |-|-|
 | `arrival`, `tick` | An unmasked line becomes pending, unless it can wait for a refill or a resample that's already coming. |
