@@ -3,7 +3,6 @@
 ## Open questions
 SPEC.md leaves these open. Each has the answer that the package gives today.
 
-- **Should a priority limit or a time that's out of range be refused, like a line that doesn't exist?** It isn't. Their types rule it out, so a host that passes on a guest's number without checking it panics.
 - **Should the counts of exits and lost trace entries stop or wrap at 2^63?** They panic there, which takes centuries, but it keeps a host from saying `must not panic`.
 
 ## Rules that must always hold
@@ -13,11 +12,14 @@ SPEC.md leaves these open. Each has the answer that the package gives today.
 4. Under repayment, ticks delivered plus ticks owed equal ticks elapsed.
 5. Repaid ticks never arrive closer together than the guest's declared minimum gap.
 6. A line that's still asserted when its handler ends interrupts the guest again.
+7. No line number or priority limit that a guest gives can stop its host.
+8. A call that's refused changes nothing.
 
 ## Other rules
 - A new guest is runnable, with nothing pending or masked, and its first tick elapses one period after its `start`.
 - Edges that arrive before the guest has taken the first are delivered as one. Lowering an edge line does nothing.
 - An active interrupt competes for a slot like a pending one, so handlers can nest deeper than there are slots.
+- A guest that isn't running is refused a priority limit with `wrong_state`, even if the number is out of range too.
 - A line that the priority limit holds back doesn't wake its guest, just as a masked one doesn't.
 - A guest that halts inside a handler wakes only for something more urgent than that handler.
 - A tick is delivered when the guest acknowledges it, and is owed until then. The minimum gap runs from that moment.

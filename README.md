@@ -47,7 +47,7 @@ A `Guest` has one processor, and is running, runnable or asleep. Keep one for ea
 | Host | `next_deadline()` | Says when the next tick will be due. Ask again after you change the guest. |
 | Device | `raise(line)`, `lower(line)` | Signals an edge line, or asserts and releases a level line. |
 | Guest | `acknowledge()`, `complete()` | Takes the most urgent interrupt, and ends the innermost handler. |
-| Guest | `set_priority_limit(limit)` | Holds back that priority and all that are less urgent. |
+| Guest | `set_priority_limit(limit)` | Holds back that priority and all that are less urgent. 0 holds back every line, and 256 none. |
 | Guest | `halt()` | Falls asleep, unless there's an interrupt to take. |
 | Either | `mask(line)`, `unmask(line)` | Holds one line back, and lets it through again. |
 | Anyone | `clock_lag()`, `tick_counts()` | Says how far behind the guest's clock is, and why. |
@@ -55,9 +55,9 @@ A `Guest` has one processor, and is running, runnable or asleep. Keep one for ea
 | Anyone | `next_trace_entry()` | Reads the trace, if the `Config` has a `trace_capacity`. |
 | Anyone | `loaded_slots()`, `is_pending(line)`, `is_active(line)`, `is_masked(line)` | Shows the slots and the bitmaps. |
 
-`raise`, `unmask` and `advance_to` return `:woke` if you should put the guest on your run queue, `:kicked` if it was running and had to exit, and otherwise `:held`. A call fails with a `Refusal` if it names no line, comes in the wrong state or turns time back.
+`raise`, `unmask` and `advance_to` return `:woke` if you should put the guest on your run queue, `:kicked` if it was running and had to exit, and otherwise `:held`. A call fails with a `Refusal` if it names no line, gives a limit outside 0 to 256, comes in the wrong state or turns time back. So you can pass on any line number or limit that a guest gives.
 
-**A number that's outside its type's range isn't refused: it panics in your code.** A priority limit runs from 0 to 256, a time from 0 to below 2^62, and a period or a count of slots from 1. So check one that comes from a guest or a file first, as in `PriorityLimit.of(n) else …`.
+**A time, or a number in a `Config`, that's outside its type's range isn't refused: it panics in your code.** A time runs from 0 to below 2^62, and a period or a count of slots from 1. So check one that comes from a guest or a file first, as in `Nanos.of(n) else …`.
 
 Priorities run from 0, the most urgent, to 255, and are fixed when the guest is made. A tie goes to the lower line, and only a more urgent priority interrupts a handler. The timer's policy is `:merge`, which delivers missed ticks as one and so never makes up the lag, or `:repay(min_gap)`, which delivers them all.
 
@@ -96,7 +96,7 @@ These hold for every `Config` and every order of calls. A guest *could take* a l
 
 **Calls**
 - No call panics on arguments that fit their types, unless a guest has taken 2^63 exits or its trace has lost that many entries unread. Those counts are the three guards that `stet add` reports. Because of them, a host can say `must only panic explicitly`, but not `must not panic`.
-- A call is refused only if it names no line, raises or lowers the timer's, comes in the wrong state, has no handler to complete or turns time back. It then changes nothing. A `Config` is refused only if its timer has no level line, or a gap that isn't shorter than the period.
+- A call is refused only if it names no line, raises or lowers the timer's, gives a limit outside 0 to 256, comes in the wrong state, has no handler to complete or turns time back. It then changes nothing. A `Config` is refused only if its timer has no level line, or a gap that isn't shorter than the period.
 - The calls in the table from `resume` to `unmask`, and reading the trace, never allocate.
 
 The proofs stop at the package's edge. Times are the ones given to `advance_to`, so the gap only holds on a real clock if the host calls that first, and a guest that woke only runs if the host resumes it. `Guest.new` and `loaded_slots` allocate, and can run out of memory.

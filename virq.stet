@@ -64,6 +64,7 @@ pub type Refusal =
   | wrong_state(State)
   | nothing_active
   | time_went_back
+  | limit_out_of_range(Int)
 
 Refusal is Shown {
   fn text(self) -> Text {
@@ -73,6 +74,7 @@ Refusal is Shown {
       :wrong_state(state) => "that can't be done while the guest is {state}"
       :nothing_active => "the guest isn't handling an interrupt"
       :time_went_back => "the guest is already past that time"
+      :limit_out_of_range(limit) => "a priority limit runs from 0 to 256, so it can't be {limit}"
     }
   }
 }
@@ -400,14 +402,14 @@ pub fn Guest.complete(edit self) -> Size fails Refusal {
 }
 
 // The hardware applies the limit to what's in the slots, so changing it takes no exit.
-pub fn Guest.set_priority_limit(edit self, limit: PriorityLimit) fails Refusal {
+pub fn Guest.set_priority_limit(edit self, limit: Int) fails Refusal {
   claim never panics
   claim never allocates
-  claim fails == (old @state != :running)
+  claim fails == (old @state != :running or limit < 0 or limit > 256)
   claim if succeeds { @priority_limit == limit }
 
   @check_state(:running)
-  @priority_limit = limit
+  @priority_limit = PriorityLimit.of(limit) else fail :limit_out_of_range(limit)
 }
 
 // Waits for an interrupt, and returns whether the guest fell asleep. It keeps running if there's

@@ -32,6 +32,9 @@ fn take_step(edit guest: Guest, edit model: Model, step: Step) -> Outcome? {
       model.state = :running
       guest.resume()
     }
+    :limit(limit) if model.state != :running => {
+      expect guest.set_priority_limit(limit) fails :wrong_state(model.state)
+    }
     _ if model.state != :running => expect guest.acknowledge() fails :wrong_state(_)
     :switch => {
       model.state = :runnable
@@ -43,9 +46,11 @@ fn take_step(edit guest: Guest, edit model: Model, step: Step) -> Outcome? {
     } else {
       expect guest.complete() fails :nothing_active
     }
-    :limit(limit) => {
+    :limit(limit) => if 0 <= limit <= 256 {
       model.limit = limit
       guest.set_priority_limit(limit)
+    } else {
+      expect guest.set_priority_limit(limit) fails :limit_out_of_range(limit)
     }
     :halt => {
       if model.takeable() is none { model.state = :asleep }
@@ -57,7 +62,7 @@ fn take_step(edit guest: Guest, edit model: Model, step: Step) -> Outcome? {
 }
 
 fn expect_same_state(guest: Guest, model: Model) {
-  expect guest.state == model.state
+  expect guest.state == model.state and guest.priority_limit == model.limit
   expect guest.tick_counts() == model.ticks
   expect guest.next_deadline().map(time => Int(time)) == model.next_deadline()
   if model.config.timer is some(timer) {
@@ -152,7 +157,7 @@ fn random_config(edit rng: random.Rng, line_count: Size) -> Config {
 
 fn random_step(edit rng: random.Rng, state: virq.State) -> Step {
   line = u8(rng.below(256))
-  match rng.below(24) {
+  match rng.below(25) {
     0..=3 => :raise(line)
     4..=6 => :lower(line)
     7 => :mask(line)
@@ -163,6 +168,7 @@ fn random_step(edit rng: random.Rng, state: virq.State) -> Step {
     17..=20 => :complete
     21 => :limit(if line < 64 { line % 4 + 2 } else { 256 })
     22 => :halt
+    23 => :limit(if line < 128 { -1 - Int(line) } else { Int(line) + 129 })  // It's out of range.
     else => :switch
   }
 }

@@ -7,7 +7,7 @@ test "a limit that's out of range is refused, and changes nothing" {
   guest.raise(0)
   var before = copy guest
   for limit in [257, -1, Int.max_value(), Int.min_value()] {
-    expect guest.set_priority_limit(limit) fails
+    expect guest.set_priority_limit(limit) fails :limit_out_of_range(limit)
   }
 
   expect guest.priority_limit == 8 and guest.acknowledge() is none

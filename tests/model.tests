@@ -1,6 +1,6 @@
 // A slow and obvious interrupt controller, with no slots, bitmaps or ranks. It calls nothing of the
 // package's. A guest mustn't be able to tell the two apart.
-import virq { Config, PriorityLimit, State, TickCounts }
+import virq { Config, State, TickCounts }
 
 // A line's number is taken modulo the number of lines.
 pub type Step =
@@ -12,7 +12,7 @@ pub type Step =
   | switch  // Preempts a running guest, or resumes a runnable one.
   | acknowledge
   | complete
-  | limit(PriorityLimit)
+  | limit(Int)
   | halt
 
 pub data Model {
