@@ -19,3 +19,15 @@ test "every entry is read in order, or counted as lost" (capacity: Capacity, ste
     }
   }
 }
+
+test "the count of lost entries stops at 2^63 - 1" {
+  var trace = Trace.new(2)
+  for at in 0..3 { trace.add(at, :raised(at)) }
+  trace.lost_count = Int.max_value() - 1
+  for at in 3..6 { trace.add(at, :raised(at)) }
+
+  expect trace.next() == TraceEntry { at: 0, event: :lost(Int.max_value()) }
+  expect trace.next() == TraceEntry { at: 4, event: :raised(4) }
+  expect trace.next() == TraceEntry { at: 5, event: :raised(5) }
+  expect trace.next() is none
+}

@@ -1,0 +1,1 @@
+pub fn set_exits(edit controller: Controller, exits: Exits) { controller.exits = exits }
