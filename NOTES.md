@@ -1,9 +1,7 @@
 # Notes
 
 ## Open questions
-SPEC.md leaves these open. Each has the answer that the package gives today.
-
-- **Should the counts of exits and lost trace entries stop or wrap at 2^63?** They panic there, which takes centuries, but it keeps a host from saying `must not panic`.
+None.
 
 ## Rules that must always hold
 1. No interrupt is lost. One that's pushed out of a slot, or arrives while its guest is away, stays pending until the guest takes it or its device withdraws it.
@@ -12,7 +10,7 @@ SPEC.md leaves these open. Each has the answer that the package gives today.
 4. Under repayment, ticks delivered plus ticks owed equal ticks elapsed.
 5. Repaid ticks never arrive closer together than the guest's declared minimum gap.
 6. A line that's still asserted when its handler ends interrupts the guest again.
-7. No line number or priority limit that a guest gives can stop its host.
+7. No line number or priority limit that a guest gives can stop its host, and neither can running for any length of time.
 8. A call that's refused changes nothing.
 
 ## Other rules
@@ -30,4 +28,5 @@ SPEC.md leaves these open. Each has the answer that the package gives today.
 - Lag is the period times the ticks that weren't delivered, so under merging a missed tick adds to it for good.
 - `lowered` is only traced for a level line that was asserted, and `resampled` for one that still is. The timer's line is traced as `raised` when it becomes pending, at the time given to `advance_to`, and never as `coalesced` or `lowered`. So a tick that falls due while the line is pending has no `raised` of its own.
 - A full trace overwrites its oldest entries, and the reader gets one `lost` entry that counts them.
+- A `lost` entry's count stops at 2^63 - 1, and starts again from 0 once it's read.
 - Times are nanoseconds below 2^62, about 146 years. A deadline past that is reported as none.

@@ -51,7 +51,7 @@ A `Guest` has one processor, and is running, runnable or asleep. Keep one for ea
 | Guest | `halt()` | Falls asleep, unless there's an interrupt to take. |
 | Either | `mask(line)`, `unmask(line)` | Holds one line back, and lets it through again. |
 | Anyone | `clock_lag()`, `tick_counts()` | Says how far behind the guest's clock is, and why. |
-| Anyone | `exit_count(reason)`, `total_exits()` | Counts exits to the host. |
+| Anyone | `exit_count(reason)`, `total_exits()` | Counts exits to the host, until the total is 2^63 - 1. Later ones still happen and are traced. |
 | Anyone | `next_trace_entry()` | Reads the trace, if the `Config` has a `trace_capacity`. |
 | Anyone | `loaded_slots()`, `is_pending(line)`, `is_active(line)`, `is_masked(line)` | Shows the slots and the bitmaps. |
 
@@ -95,14 +95,14 @@ These hold for every `Config` and every order of calls. A guest *could take* a l
 - Lag is the period times the ticks that weren't delivered.
 
 **Calls**
-- No call panics on arguments that fit their types, unless a guest has taken 2^63 exits or its trace has lost that many entries unread. Those counts are the three guards that `stet add` reports. Because of them, a host can say `must only panic explicitly`, but not `must not panic`.
+- No call panics on arguments that fit their types, however long the guest has run. Any `Int` fits a line number or a priority limit.
 - A call is refused only if it names no line, raises or lowers the timer's, gives a limit outside 0 to 256, comes in the wrong state, has no handler to complete or turns time back. It then changes nothing. A `Config` is refused only if its timer has no level line, or a gap that isn't shorter than the period.
 - The calls in the table from `resume` to `unmask`, and reading the trace, never allocate.
 
 The proofs stop at the package's edge. Times are the ones given to `advance_to`, so the gap only holds on a real clock if the host calls that first, and a guest that woke only runs if the host resumes it. `Guest.new` and `loaded_slots` allocate, and can run out of memory.
 
 ## What's only tested
-- The trace, and the exits and their counts.
+- The trace, and the exits and their counts, including where the counts stop.
 - Whether an arrival that doesn't wake the guest returns `:kicked` or `:held`.
 - That `resume`, and each exit which keeps the guest running, fills the slots, that the host leaves them alone between exits, and what `loaded_slots` reports.
 - That there's no deadline while the timer is masked, and the `merged` count in `tick_counts()`.

@@ -16,12 +16,14 @@ pub type Exits {
   pub readonly total: Int = 0,
 }
   claim @total == @counts.sum()
+  claim every count in @counts { count >= 0 }
 
 pub fn Exits.new() -> Exits { Exits {} }
 
 pub fn Exits.count(self, reason: ExitReason) -> Int { @counts[Int(reason)] }
 
+// Once the total is full no reason is counted either, so the total is still their sum.
 pub fn Exits.add(edit self, reason: ExitReason) {
+  @total = @total.checked_add(1) else return
   @counts[Int(reason)] += 1
-  @total += 1
 }

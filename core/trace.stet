@@ -22,7 +22,7 @@ pub type Trace {
   ring: List<TraceEntry>,
   oldest: Size = 0,
   size: Size = 0,
-  lost_count: Int = 0,
+  lost_count: Int = 0,  // It stops at 2^63 - 1.
   first_lost_at: Nanos = 0,
 }
   claim @size <= @ring.size and (@oldest < @ring.size or @ring.is_empty())
@@ -53,7 +53,7 @@ fn Trace.lose_oldest(edit self) {
 
   entry = @remove_oldest()
   if @lost_count == 0 { @first_lost_at = entry.at }
-  @lost_count += 1
+  if @lost_count < Int.max_value() { @lost_count += 1 }
 }
 
 fn Trace.remove_oldest(edit self) -> TraceEntry {
