@@ -57,14 +57,14 @@ pub fn Bitmaps.is_masked(self, rank: Rank) -> Bool {
 }
 
 internal fn Bitmaps.is_wanted(self, rank: Rank) -> Bool {
-  proved require rank < @capacity()
+  require rank < @capacity()
   claim result == @has_wanted(rank)
 
   is_set(@banks[rank / 64].wanted(), rank)
 }
 
 internal inline fn Bitmaps.set_pending(edit self, rank: Rank, is_on: Bool) {
-  proved require rank < @capacity()
+  require rank < @capacity()
   claim @has_pending(rank) == is_on and @same_pending_except(old self, rank)
   claim @same_active_except(old self, none) and @same_masked_except(old self, none)
 
@@ -74,7 +74,7 @@ internal inline fn Bitmaps.set_pending(edit self, rank: Rank, is_on: Bool) {
 }
 
 internal inline fn Bitmaps.set_masked(edit self, rank: Rank, is_on: Bool) {
-  proved require rank < @capacity()
+  require rank < @capacity()
   claim @has_masked(rank) == is_on and @same_masked_except(old self, rank)
   claim @same_pending_except(old self, none) and @same_active_except(old self, none)
 
@@ -85,7 +85,7 @@ internal inline fn Bitmaps.set_masked(edit self, rank: Rank, is_on: Bool) {
 
 // Makes a line active that wants a slot. It still wants one, so the summary doesn't change.
 internal inline fn Bitmaps.activate(edit self, rank: Rank, stays_pending: Bool) {
-  proved require @has_wanted(rank)
+  require rank < @capacity() and @is_wanted(rank)
   claim @has_active(rank) and @same_active_except(old self, rank)
   claim @has_pending(rank) == stays_pending and @same_pending_except(old self, rank)
   claim @same_masked_except(old self, none)
@@ -96,7 +96,7 @@ internal inline fn Bitmaps.activate(edit self, rank: Rank, stays_pending: Bool) 
 }
 
 internal inline fn Bitmaps.deactivate(edit self, rank: Rank) {
-  proved require rank < @capacity()
+  require rank < @capacity()
   claim not @has_active(rank) and @same_active_except(old self, rank)
   claim @same_pending_except(old self, none) and @same_masked_except(old self, none)
 

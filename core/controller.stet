@@ -3,8 +3,9 @@
 // A step may leave the slots or the guest's state out of date, for a later one to mend. That's why
 // the steps aren't methods of Guest, whose claims have to hold whenever one of those is called.
 //
-// No `pub` function in this package has a `proved require`, since every program that imports it
-// would then have to prove that again. A plain `require` is proved here, once.
+// No function in this package has a `proved require`. Every program that imports it would have to
+// prove one on a `pub` function again, and one on any function can keep a host that says
+// `must not panic` from being released. A plain `require` does neither, and is still proved here.
 import ./bitmaps { Bitmaps, Rank }
 import ./exits { ExitReason, Exits }
 import ./handlers { Handlers }
@@ -102,7 +103,7 @@ pub fn Controller.deliverable(self, limit: PriorityLimit) -> Rank? {
 // Whether a line is urgent enough to pass the guest's limit and interrupt the handler that it's
 // in. An active line never is.
 fn Controller.can_interrupt(self, rank: Rank, limit: PriorityLimit) -> Bool {
-  proved require rank < @lines.count()
+  require rank < @lines.count()
   claim result == @is_urgent_enough(rank, limit)
 
   priority = @lines.at(rank).priority
@@ -191,7 +192,7 @@ pub inline fn Controller.leave_handler(edit self, now: Nanos) -> Rank? {
 // Gives up the slot of a line that has just been completed, unless the line is due again. Returns
 // the reason if the host has to step in.
 fn Controller.release_slot(edit self, rank: Rank) -> ExitReason? {
-  proved require rank < @lines.count()
+  require rank < @lines.count()
 
   if @is_level(rank) { return :resample }
   position = @slots.in_use().find(rank) else return :unslotted_completion

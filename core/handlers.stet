@@ -23,7 +23,7 @@ pub fn Handlers.yield_to(self, priority: Priority) -> Bool {
 }
 
 internal fn Handlers.enter(edit self, rank: Rank, priority: Priority) {
-  proved require @yield_to(priority) and @depth < @stack.size
+  require @yield_to(priority) and @depth < @stack.size
 
   claim @entered() == (old self).entered() + [Handler { rank, priority }]
 

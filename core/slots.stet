@@ -35,7 +35,7 @@ pub fn Slots.can_wait(self, rank: Rank) -> Bool {
 // that was pushed out, if any. The slots are loaded after each arrival that belongs in them, so
 // that can only be the one that was least urgent.
 internal fn Slots.load(edit self, bitmaps: Bitmaps) -> Rank? {
-  proved require every rank in @in_use() { rank < bitmaps.capacity() }
+  require if @in_use().last() is some(rank) { rank < bitmaps.capacity() }
   claim @mirror(bitmaps)
   claim @in_use().size == @count() or not @has_overflow
   claim if result is some(rank) { bitmaps.has_wanted(rank) }

@@ -49,7 +49,7 @@ pub fn Trace.next(edit self) -> TraceEntry? {
 }
 
 fn Trace.lose_oldest(edit self) {
-  proved require @size > 0
+  require @size > 0
 
   entry = @remove_oldest()
   if @lost_count == 0 { @first_lost_at = entry.at }
@@ -57,7 +57,7 @@ fn Trace.lose_oldest(edit self) {
 }
 
 fn Trace.remove_oldest(edit self) -> TraceEntry {
-  proved require @size > 0
+  require @size > 0
 
   entry = @ring[@oldest]
   @oldest = @position(1)
@@ -67,7 +67,7 @@ fn Trace.remove_oldest(edit self) -> TraceEntry {
 
 // Where the entry is that's this many after the oldest.
 fn Trace.position(self, offset: Size) -> Size {
-  proved require offset <= @ring.size
+  require offset <= @ring.size
 
   at = @oldest + offset
   if at < @ring.size { at } else { at - @ring.size }
