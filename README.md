@@ -110,7 +110,7 @@ The proofs stop at the package's edge. Times are the ones given to `advance_to`,
 - That there's no deadline while the timer is masked, and the `merged` count in `tick_counts()`.
 - Which `Refusal` or `ConfigError` is given.
 
-Besides the examples, generated steps are run against a plain controller that has no slots or bitmaps (tests/model.tests). A model of the host (tests/host_model.tests) says exactly which trace entries, exits and slots each step should give. test/importer.sh releases a program that imports the package, and test/strict_host.sh one that makes every call under `must not panic`.
+Besides the examples, generated steps are run against a plain controller that has no slots or bitmaps (tests/model.tests). A model of the host (tests/host_model.tests) says exactly which trace entries, exits and slots each step should give. test/importer.sh releases a program that imports the package, and test/strict_host.sh one that makes every call under `must not panic`. test/readme.sh runs the example above under both policies, and checks what it prints.
 
 ## Speed
 bench/main.stet times an interrupt from `raise` to `complete`. With four slots, on one core of a shared x86-64 machine, that takes about 20 ns with up to 1,024 lines, 40 ns with 65,536 and 300 ns with a million. Tracing adds about 6 ns. An exit loads every slot again, so it takes longer when more are in use. Counting missed ticks takes the same time however many there are.
