@@ -63,7 +63,7 @@ fn take_step(edit guest: Guest, edit model: Model, step: Step) -> Outcome? {
 
 fn expect_same_state(guest: Guest, model: Model) {
   expect guest.state == model.state and guest.priority_limit == model.limit
-  expect guest.tick_counts() == model.ticks
+  expect guest.tick_counts() == model.ticks and guest.clock() == model.clock
   expect guest.next_deadline().map(time => Int(time)) == model.next_deadline()
   if model.config.timer is some(timer) {
     expect guest.clock_lag() == (model.ticks.elapsed - model.ticks.delivered) * timer.period

@@ -24,6 +24,7 @@ pub data Model {
   masked: Set<Int> = Set(),
   handlers: List<Int> = [],  // The innermost is last.
   ticks: TickCounts = TickCounts {},
+  clock: Int = 0,
   last_tick: Int? = none,
 }
 
@@ -64,9 +65,10 @@ pub fn Model.acknowledge(edit self) -> Int? {
   line = try @takeable()
   @handlers.push(line)
   if not @is_level(line) { _ = @signaled.swap_remove(line) }
-  if @is_timer(line) {
+  if @config.timer is some(timer) and timer.line == line {
     @ticks.owed -= 1
     @ticks.delivered += 1
+    @clock += timer.period
     @last_tick = @now
   }
 

@@ -35,6 +35,7 @@ test "missed ticks are repaid a gap apart, until the clock has caught up" {
   expect guest.tick_counts() == TickCounts { elapsed: 3, owed: 3 } and guest.clock_lag() == 300
   expect tick_times(edit guest, until: 600) == [350, 380, 410, 440, 500, 600]
   expect guest.tick_counts() == TickCounts { elapsed: 6, delivered: 6 } and guest.clock_lag() == 0
+  expect guest.clock() == 600
 }
 
 test "with no gap, missed ticks are repaid at once" {
@@ -46,7 +47,7 @@ test "merged ticks arrive as one, and the clock stays behind" {
   var guest = back_after(350, :merge)
   expect tick_times(edit guest, until: 500) == [350, 400, 500]
   expect guest.tick_counts() == TickCounts { elapsed: 5, delivered: 3, merged: 2 }
-  expect guest.clock_lag() == 200
+  expect guest.clock() == 300 and guest.clock_lag() == 200
 }
 
 test "the gap runs from when the guest took a tick, and not from when it was offered" {
@@ -93,7 +94,7 @@ test "a device can't forge or withdraw a tick" {
 test "a guest with no timer has no deadline and no lag" {
   var guest = started(Config { lines: [] })
   expect guest.advance_to(1000) == :held
-  expect guest.next_deadline() is none and guest.clock_lag() == 0
+  expect guest.next_deadline() is none and guest.clock_lag() == 0 and guest.clock() == 0
   expect guest.tick_counts() == TickCounts {}
 }
 
