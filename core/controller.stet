@@ -159,6 +159,19 @@ pub fn Controller.withdraw(edit self, rank: Rank, now: Nanos) {
   }
 }
 
+// Takes the one exit for a setting of the timer, which may have raised or lowered its line.
+pub fn Controller.change_timer(edit self, rank: Rank, is_pending: Bool, now: Nanos) {
+  require rank < @lines.count()
+
+  if @bitmaps.is_pending(rank) != is_pending {
+    line = @line_of(rank)
+    @bitmaps.set_pending(rank, is_pending)
+    @record(if is_pending { :raised(line) } else { :lowered(line) }, now)
+  }
+
+  @exit_and_reload(:timer_change, now)
+}
+
 pub inline fn Controller.set_masked(edit self, rank: Rank, is_on: Bool) {
   require rank < @lines.count()
 

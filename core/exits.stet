@@ -10,6 +10,7 @@ pub type ExitReason =
   | mask_change
   | halt
   | preemption
+  | timer_change  // The guest gave its timer a setting.
 
 pub type Exits {
   counts: [Int; ExitReason.all.size] = [0; ExitReason.all.size],

@@ -10,6 +10,15 @@ pub type TickPolicy =
   | merge  // They're delivered as one, which suits a guest that reads the time from elsewhere.
   | repay(Nanos)  // They're all delivered, with at least this gap between any two.
 
+// Whether a period is longer than the minimum gap. If it weren't, no tick would ever be made up.
+pub fn fits_gap(policy: TickPolicy, period: Period) -> Bool {
+  if policy is :repay(min_gap) { min_gap < period } else { true }
+}
+
+// What a guest has told its timer to do. A host passes on what its guest wrote, so any Int fits.
+pub type TimerSetting =
+  | periodic(Int)  // It ticks with this period.
+
 // At most one tick elapses in a nanosecond.
 pub type TickCount = Int where 0 <= it < 1 << 62
 
@@ -65,6 +74,17 @@ pub fn Ticks.advance_to(edit self, now: Nanos) {
     }
     :repay(_) => @counts.owed = missed
   }
+}
+
+// Takes back the ticks that are owed, and counts their time again in ticks of a new period.
+pub fn Ticks.set_period(edit self, period: Period, now: Nanos) {
+  require now >= @period_start
+
+  @period_start -= @counts.owed * @period
+  @counts.elapsed -= @counts.owed
+  @counts.owed = 0
+  @period = period
+  @advance_to(now)
 }
 
 pub fn Ticks.is_due(self, now: Nanos) -> Bool { @counts.owed > 0 and now >= @gap_ends_at() }

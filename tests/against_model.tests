@@ -35,6 +35,15 @@ fn take_step(edit guest: Guest, edit model: Model, step: Step) -> Outcome? {
     :limit(limit) if model.state != :running => {
       expect guest.set_priority_limit(limit) fails :wrong_state(model.state)
     }
+    :period(_) => {
+      setting = model.setting_in(step) else panic("the step gives no setting")
+      if model.refusal_of(setting) is some(refusal) {
+        expect guest.set_timer(setting) fails refusal
+      } else {
+        model.set_timer(setting)
+        guest.set_timer(setting)
+      }
+    }
     _ if model.state != :running => expect guest.acknowledge() fails :wrong_state(_)
     :switch => {
       model.state = :runnable
@@ -65,8 +74,9 @@ fn expect_same_state(guest: Guest, model: Model) {
   expect guest.state == model.state and guest.priority_limit == model.limit
   expect guest.tick_counts() == model.ticks and guest.clock() == model.clock
   expect guest.next_deadline().map(time => Int(time)) == model.next_deadline()
-  if model.config.timer is some(timer) {
-    expect guest.clock_lag() == (model.ticks.elapsed - model.ticks.delivered) * timer.period
+  expect guest.timer_setting() == model.setting and guest.clock_lag() == model.lag()
+  if model.config.timer is not none {
+    expect 0 <= model.time_periodic - guest.clock() - guest.clock_lag() < model.period
   }
 
   for line in 0..model.config.lines.size {
@@ -128,7 +138,7 @@ fn check_step(edit guest: Guest, edit model: Model, edit host: HostModel, step: 
 }
 
 fn check_steps(config: Config, steps: [Step]) {
-  var guest = Guest.new(config), model = Model { config, now: config.start }, host = HostModel {}
+  var guest = Guest.new(config), model = Model.new(config), host = HostModel {}
   check_step(edit guest, edit model, edit host, :switch)
   for step in steps { check_step(edit guest, edit model, edit host, step) }
 }
@@ -157,7 +167,7 @@ fn random_config(edit rng: random.Rng, line_count: Size) -> Config {
 
 fn random_step(edit rng: random.Rng, state: virq.State) -> Step {
   line = u8(rng.below(256))
-  match rng.below(25) {
+  match rng.below(26) {
     0..=3 => :raise(line)
     4..=6 => :lower(line)
     7 => :mask(line)
@@ -169,6 +179,7 @@ fn random_step(edit rng: random.Rng, state: virq.State) -> Step {
     21 => :limit(if line < 64 { line % 4 + 2 } else { 256 })
     22 => :halt
     23 => :limit(if line < 128 { -1 - Int(line) } else { Int(line) + 129 })  // It's out of range.
+    24 => :period(i8(line % 40) - 2)
     else => :switch
   }
 }
@@ -181,7 +192,7 @@ test "a guest can't tell the slots from a controller that has none" (seed: u32, 
 test "nor can it over a long run, with few lines or with several banks of them" (seed: u32) {
   var rng = random.new(seed)
   config = random_config(edit rng, [2, 4, 7, 12, 140][rng.below(5)])
-  var guest = Guest.new(config), model = Model { config, now: config.start }, host = HostModel {}
+  var guest = Guest.new(config), model = Model.new(config), host = HostModel {}
   for _ in 0..400 {
     check_step(edit guest, edit model, edit host, random_step(edit rng, model.state))
   }

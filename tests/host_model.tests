@@ -32,6 +32,7 @@ pub fn HostModel.follow(edit self, step: Step, before: Model, after: Model) {
     :acknowledge => if before.takeable() is some(line) { @events.push(:delivered(line)) }
     :complete => if before.handlers.last() is some(line) { @complete(line, after) }
     :limit(_) => {}
+    :period(_) => @set_timer(step, before, after)
   }
 
   if before.state == :asleep and after.state != :asleep {
@@ -72,6 +73,15 @@ fn HostModel.lower(edit self, line: Int, before: Model, after: Model) {
   if before.is_pending(line) == after.is_pending(line) { return }
   @events.push(:lowered(line))
   if @slots(before).has(Slot { line, state: :pending }) { @exit_and_load(:withdrawal, after) }
+}
+
+fn HostModel.set_timer(edit self, step: Step, before: Model, after: Model) {
+  setting = before.setting_in(step) else panic("the step gives no setting")
+  if before.refusal_of(setting) is not none { return }
+  line = before.config.timer?.line else panic("a guest with no timer wasn't refused")
+  if after.is_pending(line) and not before.is_pending(line) { @events.push(:raised(line)) }
+  if before.is_pending(line) and not after.is_pending(line) { @events.push(:lowered(line)) }
+  @exit_and_load(:timer_change, after)
 }
 
 fn HostModel.complete(edit self, line: Int, after: Model) {

@@ -1,0 +1,92 @@
+// What a guest can do to its own timer.
+import virq { Config, Guest, Line, Nanos, TickCounts, TickPolicy, Timer }
+import ./helpers { handle_all, read_trace, started }
+
+fn config_for(policy: TickPolicy = :repay(250)) -> Config {
+  Config {
+    lines: [Line { priority: 0, trigger: :level }],
+    timer: Timer { line: 0, period: 1000, policy },
+    trace_capacity: 16,
+  }
+}
+
+fn resumed_at(now: Nanos, config: Config = config_for()) -> Guest {
+  var guest = Guest.new(config)
+  guest.advance_to(now)
+  guest.resume()
+  guest
+}
+
+test "a longer period turns the owed ticks into fewer" {
+  var guest = resumed_at(3500)
+  expect guest.tick_counts().owed == 3 and guest.timer_setting() == :periodic(1000)
+  guest.set_timer(:periodic(2000))
+  expect guest.timer_setting() == :periodic(2000)
+  expect guest.tick_counts() == TickCounts { elapsed: 1, owed: 1 } and guest.clock_lag() == 2000
+  expect handle_all(edit guest) == [0]
+  expect guest.clock() == 2000 and guest.clock_lag() == 0 and guest.next_deadline() == 4000
+}
+
+test "a shorter period turns them into more, which still wait for the gap" {
+  var guest = resumed_at(3500)
+  expect handle_all(edit guest) == [0]
+  exits = guest.total_exits()
+  for times in 1..=2 {
+    guest.set_timer(:periodic(400))
+    expect guest.tick_counts() == TickCounts { elapsed: 7, delivered: 1, owed: 6 }
+    expect guest.clock() == 1000 and guest.clock_lag() == 2400
+    expect guest.acknowledge() is none and guest.next_deadline() == 3750
+    expect guest.total_exits() == exits + times and guest.exit_count(:timer_change) == times
+  }
+}
+
+test "under merging, a new period leaves one tick owed and merges the rest" {
+  var guest = resumed_at(3500, config_for(:merge))
+  guest.set_timer(:periodic(400))
+  expect guest.tick_counts() == TickCounts { elapsed: 5, owed: 1, merged: 4 }
+  expect guest.clock_lag() == 3200
+  expect handle_all(edit guest) == [0]
+  expect guest.clock() == 400 and guest.clock_lag() == 2800 and guest.next_deadline() == 3600
+}
+
+test "a new period can withdraw the pending tick, or offer one at once" {
+  var guest = resumed_at(1500, config_for(each(:merge, :repay(250))))
+  _ = read_trace(edit guest)
+  guest.set_timer(:periodic(2000))
+  expect guest.loaded_slots() == [] and guest.next_deadline() == 2000
+  guest.set_timer(:periodic(1500))
+  guest.set_timer(:periodic(1400))
+  expect read_trace(edit guest).map(entry => entry.event) == [
+    :lowered(0),
+    :exited(:timer_change),
+    :raised(0),
+    :exited(:timer_change),
+    :exited(:timer_change),
+  ]
+  expect handle_all(edit guest) == [0]
+}
+
+test "a setting is refused for the first reason that applies, and changes nothing" {
+  var guest = Guest.new(config_for())
+  expect guest.set_timer(:periodic(0)) fails :wrong_state(:runnable)
+  guest.resume()
+  for period in [0, -1, 1 << 62, Int.max_value(), Int.min_value()] {
+    expect guest.set_timer(:periodic(period)) fails :period_out_of_range(period)
+  }
+
+  expect guest.set_timer(:periodic(250)) fails :period_within_gap(250)
+  expect guest.timer_setting() == :periodic(1000) and guest.next_deadline() == 1000
+  expect guest.total_exits() == 0
+  expect read_trace(edit guest).map(entry => entry.event) == [:resumed]
+  guest.set_timer(:periodic(251))
+  expect guest.next_deadline() == 251
+}
+
+test "a guest with no timer has no setting, and can't give one" {
+  var guest = started(Config { ..config_for(), timer: none })
+  setting: virq.TimerSetting = each(:periodic(1000), :periodic(0))
+  expect guest.set_timer(setting) fails :no_timer
+  expect guest.timer_setting() is none and guest.total_exits() == 0
+  guest.preempt()
+  expect guest.set_timer(setting) fails :wrong_state(:runnable)
+}
