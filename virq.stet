@@ -31,8 +31,9 @@ pub type TimerSetting = ticks.TimerSetting
 pub type Event = trace.Event
 pub type TraceEntry = trace.TraceEntry
 
-// A periodic timer. It asserts its line, which has to be a level line, whenever a tick is due.
-pub data Timer { line: Int, period: Period, policy: TickPolicy }
+// A timer asserts its line, which has to be a level line, whenever a tick is due. It has this
+// period until its guest gives it a setting, unless it starts stopped.
+pub data Timer { line: Int, period: Period, policy: TickPolicy, starts_stopped: Bool = false }
 
 pub data Config {
   lines: List<Line>,  // A line's number is its position here.
@@ -108,13 +109,16 @@ pub type Guest {
       and @controller.bitmaps.has_pending(timer.rank) == timer.ticks.is_due(@now)
   }
 
-  // So a tick that's owed is held back by nothing but the gap.
+  // So a tick that's owed is held back by nothing but the gap, or the timer's setting.
   claim if @timer is some(timer) and @timer_line() is some(line) {
     ticks = timer.ticks
     is_in_gap = ticks.policy is :repay(min_gap)
       and ticks.last_delivery is some(last)
       and @now - last < min_gap
-    @has_pending(line) == (ticks.counts.owed > 0 and not is_in_gap)
+    @has_pending(line) == match @timer_setting() {
+      some(:periodic(_)) => ticks.counts.owed > 0 and not is_in_gap
+      some(:stopped) | none => false
+    }
   }
 
   // No interrupt is lost. Only these calls end one, and they say which.
@@ -167,7 +171,11 @@ pub type Guest {
   }
 
   // Every period that has passed is counted as a tick, and ticks elapse in no other way.
-  claim if @timer is some(timer) { 0 <= @now - timer.ticks.period_start < timer.ticks.period }
+  claim if @timer is some(timer) {
+    timer.ticks.period_start <= @now
+      and timer.ticks.part(@now) <= @now - timer.ticks.period_start
+      and timer.ticks.part(@now) < timer.ticks.period
+  }
   claim every pub method except [advance_to, set_timer] {
     @timer?.ticks.counts.elapsed == (old self).timer?.ticks.counts.elapsed
   }
@@ -206,6 +214,8 @@ pub fn Guest.new(config: Config) -> Guest fails ConfigError {
   claim if succeeds and config.timer is some(declared) {
     result.timer_wiring() == some((result.controller.lines.rank_of(declared.line), declared.policy))
       and result.timer?.ticks.period == declared.period
+      and result.timer_setting()
+        == some(if declared.starts_stopped { :stopped } else { :periodic(declared.period) })
   }
 
   claim if succeeds {
@@ -230,7 +240,9 @@ fn wire(timer: Timer, ranked: Lines, start: Nanos) -> WiredTimer fails ConfigErr
   rank = ranked.rank_of(timer.line) else fail :no_timer_line
   if ranked.at(rank).trigger != :level { fail :timer_line_not_level }
   if not ticks.fits_gap(timer.policy, timer.period) { fail :gap_too_long }
-  WiredTimer { rank, ticks: Ticks.new(start, timer.period, timer.policy) }
+  var wired = WiredTimer { rank, ticks: Ticks.new(start, timer.period, timer.policy) }
+  if timer.starts_stopped { wired.ticks.stop(start) }
+  wired
 }
 
 // What the host's scheduler does
@@ -273,11 +285,20 @@ pub fn Guest.advance_to(edit self, now: Nanos) -> ignorable Outcome fails Refusa
 
   claim if succeeds { @woke_only_for(@timer_line(), old self, result) }
 
-  // A tick elapses for each period that the time completes.
+  // While the timer is periodic, a tick elapses for each period that the time completes.
   claim if succeeds and old @timer is some(timer) {
-    @time_periodic() == (old self).time_periodic() + now - old @now
-      and @tick_counts().elapsed
-        == timer.ticks.counts.elapsed + (now - timer.ticks.period_start) / timer.ticks.period
+    if (old self).timer_setting() is some(:periodic(period)) {
+      @time_periodic() == (old self).time_periodic() + now - old @now
+        and @tick_counts().elapsed
+          == timer.ticks.counts.elapsed + (timer.ticks.part(old @now) + now - old @now) / period
+    } else {
+      @time_periodic() == (old self).time_periodic() and @tick_counts() == timer.ticks.counts
+    }
+  }
+
+  // A stopped timer never interrupts or wakes its guest.
+  claim if succeeds and @timer_setting() == :stopped {
+    result == :held and @state == old @state and @adds_no_pending_except(old self, none)
   }
 
   // However long the guest was away, and whatever its policy, it's owed a tick for that time.
@@ -307,13 +328,14 @@ pub fn Guest.next_deadline(self) -> Nanos? {
   claim never panics
   claim never allocates
   claim if result is some(deadline) { deadline > @now }
+  claim if @timer_setting() == :stopped { result is none }
 
   timer = try @timer
   if @controller.bitmaps.is_pending(timer.rank) or @controller.bitmaps.is_masked(timer.rank) {
     return none
   }
 
-  Nanos.of(timer.ticks.due_at())
+  Nanos.of(try timer.ticks.due_at())
 }
 
 // What devices do
@@ -460,18 +482,26 @@ pub fn Guest.set_timer(edit self, setting: TimerSetting) fails Refusal {
   // The time that was owed is divided by the new period. What's left counts toward the next tick.
   claim if succeeds and setting is :periodic(period) {
     old @timer is some(before) and @timer is some(after) and after.ticks.period == period and {
-      time = before.ticks.counts.owed * before.ticks.period + @now - before.ticks.period_start
+      time = before.ticks.counts.owed * before.ticks.period + before.ticks.part(@now)
       merged = after.ticks.counts.merged - before.ticks.counts.merged
       after.ticks.counts.owed + merged == time / period
         and (after.ticks.counts.owed > 0) == (time >= period)
-        and @now - after.ticks.period_start == time % period
+        and after.ticks.part(@now) == time % period
     }
+  }
+
+  // Any other setting freezes that time.
+  claim if setting is not :periodic(_) {
+    @tick_counts() == (old self).tick_counts()
+      and @timer?.ticks.period == (old self).timer?.ticks.period
+      and @timer?.ticks.part(@now) == (old self).timer?.ticks.part(@now)
   }
 
   @check_state(:running)
   edit timer = @timer else fail :no_timer
   match setting {
     :periodic(period) => timer.ticks.set_period(check_period(period, timer.ticks.policy), @now)
+    :stopped => timer.ticks.stop(@now)
   }
 
   @controller.change_timer(timer.rank, timer.ticks.is_due(@now), @now)
@@ -579,7 +609,7 @@ pub fn Guest.total_exits(self) -> Int {
 pub fn Guest.timer_setting(self) -> TimerSetting? {
   claim never panics
 
-  :periodic(try @timer?.ticks.period)
+  @timer?.ticks.setting()
 }
 
 // These are all 0 for a guest with no timer.
@@ -739,16 +769,17 @@ spec fn Guest.timer_wiring(self) -> (Rank?, TickPolicy)? {
 }
 
 // How long the timer has been periodic. The claims show that it is that, since it starts at 0 and
-// changes only in `advance_to`, by the time that passes.
+// changes only in `advance_to`, by the time that passes while the timer is periodic.
 spec fn Guest.time_periodic(self) -> Int {
   timer = @timer else return 0
   ticks = timer.ticks
-  ticks.clock + ticks.counts.owed * ticks.period + ticks.merged_time + @now - ticks.period_start
+  ticks.clock + ticks.counts.owed * ticks.period + ticks.merged_time + ticks.part(@now)
 }
 
 spec fn allows(policy: TickPolicy, setting: TimerSetting) -> Bool {
   match setting {
     :periodic(period) => 1 <= period < 1 << 62 and if policy is :repay(min_gap) { min_gap < period }
+    :stopped => true
   }
 }
 

@@ -18,6 +18,10 @@ pub fn fits_gap(policy: TickPolicy, period: Period) -> Bool {
 // What a guest has told its timer to do. A host passes on what its guest wrote, so any Int fits.
 pub type TimerSetting =
   | periodic(Int)  // It ticks with this period.
+  | stopped
+
+// A setting that has been accepted. The period is kept apart, since it outlasts its setting.
+pub type Mode = periodic | stopped
 
 // At most one tick elapses in a nanosecond.
 pub type TickCount = Int where 0 <= it < 1 << 62
@@ -30,8 +34,10 @@ pub data TickCounts {
 }
 
 pub type Ticks {
-  pub readonly period: Period,
-  pub readonly period_start: Nanos,  // When the period began that hasn't yet made a tick.
+  pub readonly mode: Mode = :periodic,
+  pub readonly period: Period,          // The latest.
+  pub readonly period_start: Nanos,     // When the period began that hasn't yet made a tick.
+  pub readonly frozen_part: Nanos = 0,  // How much of it had passed, if the timer isn't periodic.
   pub readonly policy: TickPolicy,
   pub readonly counts: TickCounts = TickCounts {},
   pub readonly clock: Nanos = 0,        // The time that the delivered ticks stand for.
@@ -55,13 +61,15 @@ pub fn Ticks.new(start: Nanos, period: Period, policy: TickPolicy) -> Ticks {
 pub fn Ticks.advance_to(edit self, now: Nanos) {
   require now >= @period_start
 
-  claim @counts.elapsed == old @counts.elapsed + (now - old @period_start) / @period
+  claim @counts.elapsed
+    == old @counts.elapsed
+      + if @mode == :periodic { (now - old @period_start) / @period } else { 0 }
   claim @counts.delivered == old @counts.delivered
 
   // However long the guest was away, it's told that time has passed.
   claim if @counts.elapsed > old @counts.elapsed { @counts.owed >= 1 }
 
-  if now < @next_elapses_at() { return }
+  if now < @next_elapses_at() or @mode != :periodic { return }
   fresh = (now - @period_start) / @period
   missed = @counts.owed + fresh
   @period_start += fresh * @period
@@ -78,19 +86,48 @@ pub fn Ticks.advance_to(edit self, now: Nanos) {
 
 // Takes back the ticks that are owed, and counts their time again in ticks of a new period.
 pub fn Ticks.set_period(edit self, period: Period, now: Nanos) {
-  require now >= @period_start
+  require now >= @period_start and now - @period_start >= @part(now)
 
-  @period_start -= @counts.owed * @period
+  @period_start = now - @part(now) - @counts.owed * @period
   @counts.elapsed -= @counts.owed
   @counts.owed = 0
   @period = period
+  @mode = :periodic
   @advance_to(now)
 }
 
-pub fn Ticks.is_due(self, now: Nanos) -> Bool { @counts.owed > 0 and now >= @gap_ends_at() }
+// Freezes the ticks that are owed, and the part of a period that has passed.
+pub fn Ticks.stop(edit self, now: Nanos) {
+  require now >= @period_start
+
+  @frozen_part = @part(now)
+  @mode = :stopped
+}
+
+pub fn Ticks.setting(self) -> TimerSetting {
+  match @mode {
+    :periodic => :periodic(@period)
+    :stopped => :stopped
+  }
+}
+
+// The time that counts toward the next tick.
+pub fn Ticks.part(self, now: Nanos) -> Nanos {
+  require now >= @period_start
+
+  if @mode == :periodic { now - @period_start } else { @frozen_part }
+}
+
+pub fn Ticks.is_due(self, now: Nanos) -> Bool {
+  match @mode {
+    :periodic => @counts.owed > 0 and now >= @gap_ends_at()
+    :stopped => false
+  }
+}
 
 // When a tick will next be due, if none is due now.
-pub fn Ticks.due_at(self) -> Int {
+pub fn Ticks.due_at(self) -> Int? {
+  if @mode == :stopped { return none }
   if @counts.owed > 0 { @gap_ends_at() } else { max(@next_elapses_at(), @gap_ends_at()) }
 }
 

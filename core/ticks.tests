@@ -45,5 +45,5 @@ test "the count is exact at the end of time" {
   ticks.advance_to(last)
   expect ticks.counts.owed == last / period and ticks.lag() == last - last % period
   ticks.deliver(last)
-  expect ticks.due_at() >= last
+  expect ticks.due_at() is some(due) and due >= last
 }

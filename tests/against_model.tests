@@ -35,7 +35,7 @@ fn take_step(edit guest: Guest, edit model: Model, step: Step) -> Outcome? {
     :limit(limit) if model.state != :running => {
       expect guest.set_priority_limit(limit) fails :wrong_state(model.state)
     }
-    :period(_) => {
+    :period(_) | :stop => {
       setting = model.setting_in(step) else panic("the step gives no setting")
       if model.refusal_of(setting) is some(refusal) {
         expect guest.set_timer(setting) fails refusal
@@ -154,7 +154,7 @@ fn random_config(edit rng: random.Rng, line_count: Size) -> Config {
 
   period = 1 + rng.below(30)
   policy: TickPolicy = if rng.below(3) == 0 { :merge } else { :repay(rng.below(period)) }
-  timer = Timer { line: rng.below(line_count), period, policy }
+  timer = Timer { line: rng.below(line_count), period, policy, starts_stopped: rng.below(5) == 0 }
   lines[timer.line].trigger = :level
   Config {
     lines,
@@ -167,7 +167,7 @@ fn random_config(edit rng: random.Rng, line_count: Size) -> Config {
 
 fn random_step(edit rng: random.Rng, state: virq.State) -> Step {
   line = u8(rng.below(256))
-  match rng.below(26) {
+  match rng.below(28) {
     0..=3 => :raise(line)
     4..=6 => :lower(line)
     7 => :mask(line)
@@ -179,7 +179,8 @@ fn random_step(edit rng: random.Rng, state: virq.State) -> Step {
     21 => :limit(if line < 64 { line % 4 + 2 } else { 256 })
     22 => :halt
     23 => :limit(if line < 128 { -1 - Int(line) } else { Int(line) + 129 })  // It's out of range.
-    24 => :period(i8(line % 40) - 2)
+    24..=25 => :period(i8(line % 40) - 2)
+    26 => :stop
     else => :switch
   }
 }

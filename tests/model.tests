@@ -15,6 +15,7 @@ pub type Step =
   | limit(Int)
   | halt
   | period(i8)
+  | stop
 
 pub data Model {
   config: Config,
@@ -36,7 +37,8 @@ pub data Model {
 
 pub fn Model.new(config: Config) -> Model {
   timer = config.timer else return Model { config, now: config.start, setting: none, period: 0 }
-  Model { config, now: config.start, setting: :periodic(timer.period), period: timer.period }
+  setting: TimerSetting = if timer.starts_stopped { :stopped } else { :periodic(timer.period) }
+  Model { config, now: config.start, setting, period: timer.period }
 }
 
 pub fn Model.line(self, n: u8) -> Int { Int(n) % @config.lines.size }
@@ -51,6 +53,7 @@ pub fn Model.is_timer(self, line: Int) -> Bool { @config.timer?.line == line }
 pub fn Model.is_pending(self, line: Int) -> Bool {
   timer = @config.timer else return @signaled.has(line)
   if line != timer.line { return @signaled.has(line) }
+  if @setting == :stopped { return false }
   if timer.policy is :repay(gap) and @last_tick is some(last) and @now - last < gap { return false }
   @ticks.owed > 0
 }
@@ -117,6 +120,7 @@ pub fn Model.lag(self) -> Int { @ticks.owed * @period + @merged_time }
 pub fn Model.setting_in(self, step: Step) -> TimerSetting? {
   match step {
     :period(period) => :periodic(period)
+    :stop => :stopped
     else => none
   }
 }
@@ -133,7 +137,7 @@ pub fn Model.refusal_of(self, setting: TimerSetting) -> Refusal? {
 
 pub fn Model.set_timer(edit self, setting: TimerSetting) {
   @setting = setting
-  :periodic(period) = setting
+  :periodic(period) = setting else return
   kept = @ticks.owed * @period + @part
   @period = period
   @part = 0
@@ -145,7 +149,7 @@ pub fn Model.set_timer(edit self, setting: TimerSetting) {
 // Finds the next deadline by waiting for it.
 pub fn Model.next_deadline(self) -> Int? {
   timer = try @config.timer
-  if @is_pending(timer.line) or @masked.has(timer.line) { return none }
+  if @is_pending(timer.line) or @masked.has(timer.line) or @setting == :stopped { return none }
   var future = copy self
   while not future.is_pending(timer.line) { future.pass_nanosecond() }
   future.now
