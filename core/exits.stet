@@ -2,7 +2,7 @@
 
 pub type ExitReason =
   | arrival               // An interrupt arrived that couldn't wait for a refill.
-  | tick                  // The same, for a tick of the timer.
+  | tick                  // The same, for the timer's tick or one-shot.
   | refill                // The guest emptied its slots while more interrupts were waiting.
   | unslotted_completion  // The guest completed an interrupt that had lost its slot.
   | resample              // The guest completed a level line, which the host has to look at again.

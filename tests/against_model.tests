@@ -35,7 +35,7 @@ fn take_step(edit guest: Guest, edit model: Model, step: Step) -> Outcome? {
     :limit(limit) if model.state != :running => {
       expect guest.set_priority_limit(limit) fails :wrong_state(model.state)
     }
-    :period(_) | :stop => {
+    :period(_) | :one_shot(_) | :stop => {
       setting = model.setting_in(step) else panic("the step gives no setting")
       if model.refusal_of(setting) is some(refusal) {
         expect guest.set_timer(setting) fails refusal
@@ -167,7 +167,7 @@ fn random_config(edit rng: random.Rng, line_count: Size) -> Config {
 
 fn random_step(edit rng: random.Rng, state: virq.State) -> Step {
   line = u8(rng.below(256))
-  match rng.below(28) {
+  match rng.below(29) {
     0..=3 => :raise(line)
     4..=6 => :lower(line)
     7 => :mask(line)
@@ -180,7 +180,8 @@ fn random_step(edit rng: random.Rng, state: virq.State) -> Step {
     22 => :halt
     23 => :limit(if line < 128 { -1 - Int(line) } else { Int(line) + 129 })  // It's out of range.
     24..=25 => :period(i8(line % 40) - 2)
-    26 => :stop
+    26 => :one_shot(i8(line % 60) - 20)
+    27 => :stop
     else => :switch
   }
 }

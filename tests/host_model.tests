@@ -32,7 +32,7 @@ pub fn HostModel.follow(edit self, step: Step, before: Model, after: Model) {
     :acknowledge => if before.takeable() is some(line) { @events.push(:delivered(line)) }
     :complete => if before.handlers.last() is some(line) { @complete(line, after) }
     :limit(_) => {}
-    :period(_) | :stop => @set_timer(step, before, after)
+    :period(_) | :one_shot(_) | :stop => @set_timer(step, before, after)
   }
 
   if before.state == :asleep and after.state != :asleep {

@@ -15,6 +15,7 @@ pub type Step =
   | limit(Int)
   | halt
   | period(i8)
+  | one_shot(i8)  // It's for this long after now.
   | stop
 
 pub data Model {
@@ -54,6 +55,7 @@ pub fn Model.is_pending(self, line: Int) -> Bool {
   timer = @config.timer else return @signaled.has(line)
   if line != timer.line { return @signaled.has(line) }
   if @setting == :stopped { return false }
+  if @setting is some(:one_shot(time)) { return @now >= time }
   if timer.policy is :repay(gap) and @last_tick is some(last) and @now - last < gap { return false }
   @ticks.owed > 0
 }
@@ -79,7 +81,9 @@ pub fn Model.acknowledge(edit self) -> Int? {
   line = try @takeable()
   @handlers.push(line)
   if not @is_level(line) { _ = @signaled.swap_remove(line) }
-  if @is_timer(line) {
+  if @is_timer(line) and @setting is some(:one_shot(_)) {
+    @setting = :stopped
+  } else if @is_timer(line) {
     @ticks.owed -= 1
     @ticks.delivered += 1
     @clock += @period
@@ -120,6 +124,7 @@ pub fn Model.lag(self) -> Int { @ticks.owed * @period + @merged_time }
 pub fn Model.setting_in(self, step: Step) -> TimerSetting? {
   match step {
     :period(period) => :periodic(period)
+    :one_shot(delay) => :one_shot(@now + delay)
     :stop => :stopped
     else => none
   }
@@ -131,6 +136,7 @@ pub fn Model.refusal_of(self, setting: TimerSetting) -> Refusal? {
   match setting {
     :periodic(n) if n < 1 => :period_out_of_range(n)
     :periodic(n) if timer.policy is :repay(gap) and n <= gap => :period_within_gap(n)
+    :one_shot(n) if n < 0 => :time_out_of_range(n)
     else => none
   }
 }
