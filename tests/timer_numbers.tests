@@ -1,0 +1,92 @@
+// The model counts a nanosecond at a time, so it can't follow the largest periods and times.
+// These tests check what must hold for numbers of any size.
+import virq { Config, Guest, Line, Nanos, TickCounts, TickPolicy, Timer, TimerSetting }
+import ./helpers { handle_all, started }
+
+const last: Nanos = (1 << 62) - 1
+
+fn guest_with(policy: TickPolicy) -> Guest {
+  started(Config {
+    lines: [Line { priority: 0, trigger: :level }],
+    timer: Timer { line: 0, period: 1000, policy },
+  })
+}
+
+// A number is shifted right before it's used, so that all sizes are common.
+data Number { bits: Int, shift: u8 }
+type Action = periodic(Number) | one_shot(Number) | stop | wait(Number) | handle
+
+fn Number.value(self) -> Int { @bits >> (@shift % 64) }
+
+test "no settings gain or lose a guest time, or fire its timer unasked" (actions: List<Action>) {
+  gap = each(0, 250)
+  var guest = guest_with(if gap == 0 { each(:merge, :repay(0)) } else { :repay(gap) })
+  var setting: TimerSetting = :periodic(1000), period = 1000, time_periodic = 0, clock = 0
+  for action in actions {
+    match action {
+      :periodic(n) if gap < n.value() <= last => {
+        period = n.value()
+        setting = :periodic(period)
+        guest.set_timer(setting)
+      }
+      :periodic(n) => expect guest.set_timer(:periodic(n.value())) fails _
+      :one_shot(n) if 0 <= n.value() <= last => {
+        setting = :one_shot(n.value())
+        guest.set_timer(setting)
+      }
+      :one_shot(n) => expect guest.set_timer(:one_shot(n.value())) fails _
+      :stop => {
+        setting = :stopped
+        guest.set_timer(setting)
+      }
+      :wait(n) => {
+        time = n.value().floor_mod(last - guest.now + 1)
+        if setting is :periodic(_) { time_periodic += time }
+        guest.advance_to(guest.now + time)
+      }
+      :handle => if guest.acknowledge() is not none {
+        _ = guest.complete()
+        match setting {
+          :periodic(_) => clock += period
+          :one_shot(time) => {
+            expect guest.now >= time
+            setting = :stopped
+          }
+          :stopped => panic("a stopped timer interrupted its guest")
+        }
+      }
+    }
+
+    counts = guest.tick_counts()
+    expect counts.elapsed == counts.delivered + counts.owed + counts.merged
+    expect guest.timer_setting() == setting and guest.clock() == clock
+    expect 0 <= time_periodic - clock - guest.clock_lag() < period
+  }
+}
+
+test "all of time can be owed in the shortest periods, and then in the longest" {
+  var guest = guest_with(:repay(0))
+  guest.advance_to(last)
+  guest.set_timer(:periodic(1))
+  expect guest.tick_counts() == TickCounts { elapsed: last, owed: last }
+  guest.set_timer(:periodic(last))
+  expect guest.tick_counts() == TickCounts { elapsed: 1, owed: 1 } and guest.clock_lag() == last
+  expect handle_all(edit guest) == [0] and guest.clock() == last and guest.next_deadline() is none
+}
+
+test "all of time can be merged in the shortest periods" {
+  var guest = guest_with(:merge)
+  guest.set_timer(:periodic(last))
+  guest.advance_to(last)
+  guest.set_timer(:periodic(1))
+  expect guest.tick_counts() == TickCounts { elapsed: last, owed: 1, merged: last - 1 }
+  expect handle_all(edit guest) == [0] and guest.clock() == 1 and guest.clock_lag() == last - 1
+}
+
+test "a one-shot can be set for the last time that there is" {
+  var guest = guest_with(:merge)
+  guest.set_timer(:one_shot(last))
+  expect guest.next_deadline() == last and guest.advance_to(last - 1) == :held
+  expect guest.advance_to(last) == :kicked and guest.exit_count(:tick) == 1
+  expect handle_all(edit guest) == [0]
+}
