@@ -44,7 +44,10 @@ pub type Ticks {
   pub readonly clock: Nanos = 0,        // The time that the delivered ticks stand for.
   pub readonly merged_time: Nanos = 0,  // The same, for the merged ones.
   pub readonly last_delivery: Nanos? = none,
+  gap_end: Int = 0,  // It's kept, since each tick would otherwise work it out several times.
 }
+  claim @gap_end
+    == if @policy is :repay(min_gap) and @last_delivery is some(last) { last + min_gap } else { 0 }
   claim @counts.delivered + @counts.owed + @counts.merged == @counts.elapsed
   claim if @policy is :repay(_) { @counts.merged == 0 } else { @counts.owed <= 1 }
   claim if @policy is :repay(_) { @merged_time == 0 }
@@ -76,12 +79,12 @@ pub fn Ticks.advance_to(edit self, now: Nanos) {
   @period_start += fresh * @period
   @counts.elapsed += fresh
   match @policy {
-    :merge => {
+    :merge if missed > 1 => {
       @counts.owed = 1
       @counts.merged += missed - 1
       @merged_time += (missed - 1) * @period
     }
-    :repay(_) => @counts.owed = missed
+    :merge | :repay(_) => @counts.owed = missed
   }
 }
 
@@ -129,7 +132,7 @@ pub fn Ticks.part(self, now: Nanos) -> Nanos {
 
 pub fn Ticks.is_due(self, now: Nanos) -> Bool {
   match @mode {
-    :periodic => @counts.owed > 0 and now >= @gap_ends_at()
+    :periodic => @counts.owed > 0 and now >= @gap_end
     :one_shot(time) => now >= time
     :stopped => false
   }
@@ -138,8 +141,8 @@ pub fn Ticks.is_due(self, now: Nanos) -> Bool {
 // When a tick or a one-shot will next be due, if none is due now.
 pub fn Ticks.due_at(self) -> Int? {
   match @mode {
-    :periodic if @counts.owed > 0 => @gap_ends_at()
-    :periodic => max(@next_elapses_at(), @gap_ends_at())
+    :periodic if @counts.owed > 0 => @gap_end
+    :periodic => max(@next_elapses_at(), @gap_end)
     :one_shot(time) => time
     :stopped => none
   }
@@ -165,16 +168,13 @@ fn Ticks.deliver(edit self, now: Nanos) {
   @counts.owed -= 1
   @clock += @period
   @last_delivery = now
+  if @policy is :repay(min_gap) { @gap_end = now + min_gap }
 }
 
 // The time that the ticks stand for which weren't delivered.
 pub fn Ticks.lag(self) -> Nanos { @counts.owed * @period + @merged_time }
 
 fn Ticks.next_elapses_at(self) -> Int { @period_start + @period }
-
-fn Ticks.gap_ends_at(self) -> Int {
-  if @policy is :repay(min_gap) and @last_delivery is some(last) { last + min_gap } else { 0 }
-}
 
 // Whether the two differ in nothing but their settings.
 pub spec fn Ticks.same_account(self, before: Ticks, now: Nanos) -> Bool {
