@@ -1,6 +1,6 @@
 // Times the package's main paths, from a small machine's number of lines up to a very large one's.
 import random
-import virq { Config, Guest, Line, Timer }
+import virq { Config, Guest, Line, Nanos, Timer }
 
 const interrupts = 1 << 23
 
@@ -64,6 +64,16 @@ fn repayment() -> Int {
   handled
 }
 
+// The guest is owed all of an absence, and keeps changing the period in which that's counted.
+fn settings(absence: Nanos) -> Int {
+  timer = Timer { line: 0, period: 1000, policy: :repay(0) }
+  var guest = Guest.new(Config { lines: [Line { priority: 0, trigger: :level }], timer })
+  guest.advance_to(absence)
+  guest.resume()
+  for n in 0..interrupts { guest.set_timer(:periodic(1 + (n & 1023))) }
+  guest.total_exits()
+}
+
 fn report<E>(name: Str, run: fn() -> Int fails E) fails E {
   start = Clock.monotonic()
   handled = run()
@@ -81,4 +91,6 @@ fn main() {
   var traced = running_guest(1024, trace_capacity: 1024)
   report("1024 lines, one by one, traced", () => one_by_one(edit traced, 1024))
   report("repaid ticks", () => repayment())
+  report("new periods, with 2 us owed", () => settings(2000))
+  report("new periods, with 146 years owed", () => settings((1 << 62) - 1))
 }
