@@ -45,21 +45,23 @@ A `Guest` has one processor, and is running, runnable or asleep. Keep one for ea
 | Who | Call | What it does |
 |-|-|-|
 | Host | `resume()`, `preempt()` | Gives the guest the processor, or takes it away. |
-| Host | `advance_to(now)` | Counts ticks, and offers one if it's due. |
-| Host | `next_deadline()` | Says when the next tick will be due. Ask again after you change the guest. |
+| Host | `advance_to(now)` | Counts ticks, and offers a tick or a one-shot that's due. |
+| Host | `next_deadline()` | Says when the next tick or one-shot will be due. Ask again after you change the guest. |
 | Device | `raise(line)`, `lower(line)` | Signals an edge line, or asserts and releases a level line. |
 | Guest | `acknowledge()`, `complete()` | Takes the most urgent interrupt, and ends the innermost handler. |
 | Guest | `set_priority_limit(limit)` | Holds back that priority and all that are less urgent. 0 holds back every line, and 256 none. |
+| Guest | `set_timer(setting)` | Makes the timer `:periodic(period)`, `:one_shot(time)` or `:stopped`. |
 | Guest | `halt()` | Falls asleep, unless there's an interrupt to take. |
 | Either | `mask(line)`, `unmask(line)` | Holds one line back, and lets it through again. |
+| Anyone | `clock()`, `timer_setting()` | Reads the guest's own clock, and the setting, which is none if it has no timer. |
 | Anyone | `clock_lag()`, `tick_counts()` | Says how far behind the guest's clock is, and why. |
 | Anyone | `exit_count(reason)`, `total_exits()` | Counts exits to the host, until the total is 2^63 - 1. Later ones still happen and are traced. |
 | Anyone | `next_trace_entry()` | Reads the trace, if the `Config` has a `trace_capacity`. |
 | Anyone | `loaded_slots()`, `is_pending(line)`, `is_active(line)`, `is_masked(line)` | Shows the slots and the bitmaps. |
 
-`raise`, `unmask` and `advance_to` return `:woke` if you should put the guest on your run queue, `:kicked` if it was running and had to exit, and otherwise `:held`. A call fails with a `Refusal` if it names no line, gives a limit outside 0 to 256, comes in the wrong state or turns time back. So you can pass on any line number or limit that a guest gives.
+`raise`, `unmask` and `advance_to` return `:woke` if you should put the guest on your run queue, `:kicked` if it was running and had to exit, and otherwise `:held`. A call fails with a `Refusal` if it names no line, gives a limit outside 0 to 256 or a setting that the timer can't have, comes in the wrong state or turns time back. So you can pass on any line number, limit or setting that a guest gives.
 
-**A time, or a number in a `Config`, that's outside its type's range isn't refused: it panics in your code.** A time runs from 0 to below 2^62, and a period or a count of slots from 1. So check one that comes from a guest or a file first, as in `Nanos.of(n) else …`.
+**A time for `advance_to`, or a number in a `Config`, that's outside its type's range isn't refused: it panics in your code.** A time runs from 0 to below 2^62, and a period or a count of slots from 1. So check one that comes from a guest or a file first, as in `Nanos.of(n) else …`.
 
 Priorities run from 0, the most urgent, to 255, and are fixed when the guest is made. A tie goes to the lower line, and only a more urgent priority interrupts a handler. The timer's policy is `:merge`, which delivers missed ticks as one and so never makes up the lag, or `:repay(min_gap)`, which delivers them all.
 
@@ -69,12 +71,58 @@ Before you choose `:repay` and a gap, weigh two things:
 
 | Exit | When a running guest takes it |
 |-|-|
-| `arrival`, `tick` | An unmasked line becomes pending, unless it can wait for a refill or a resample that's already coming. |
+| `arrival`, `tick` | An unmasked line becomes pending, unless it can wait for a refill or a resample that's already coming. A one-shot's exit is a `tick`. |
 | `refill` | It empties its slots after some interrupts didn't fit. |
 | `resample` | It completes a level line, including the timer's. |
 | `unslotted_completion` | It completes an edge line that was pushed out of its slot. |
 | `withdrawal` | A level line is lowered while it's pending in a slot. |
+| `timer_change` | It gives its timer a setting, and that's accepted. |
 | `mask_change`, `halt`, `preemption` | A line is masked or unmasked, it falls asleep, or it's preempted. |
+
+## Setting the timer
+A timer starts out periodic, unless it's declared with `starts_stopped: true`. A running guest can then give it any setting, even in a handler or with the line masked. This one ticks at 1000 Hz, and goes idle for a second on a one-shot:
+
+```stet
+import host/virq { Config, Guest, Line, Timer }
+
+const millisecond = 1_000_000
+
+fn main() {
+  var guest = Guest.new(Config {
+    lines: [Line { priority: 0, trigger: :level }],
+    timer: Timer { line: 0, period: millisecond, policy: :repay(250) },
+  })
+
+  guest.resume()
+  guest.set_timer(:one_shot(1000 * millisecond))  // This is a time on the host's clock.
+  sleep_until_interrupt(edit guest)
+  guest.set_timer(:periodic(millisecond))
+  sleep_until_interrupt(edit guest)
+}
+
+fn sleep_until_interrupt(edit guest: Guest) {
+  if guest.halt() {
+    deadline = guest.next_deadline() else return
+    if guest.advance_to(deadline) != :woke { return }
+    guest.resume()
+  }
+
+  while guest.acknowledge() is some(line) {
+    Console.print("{guest.now}: line {line}, clock {guest.clock()}, lag {guest.clock_lag()}")
+    _ = guest.complete()
+  }
+}
+```
+```text
+1000000000: line 0, clock 0, lag 0
+1001000000: line 0, clock 1000000, lag 0
+```
+
+- **A one-shot** makes the line pending at its time, or at once if that has come. Taking it leaves the timer stopped. It isn't a tick, so it changes no count, clock or lag, and has nothing to do with the minimum gap.
+- **Ticks only elapse while the timer is periodic,** so the guest's clock leaves out the time that it wasn't. Ticks that were owed stay owed, and are offered once it's periodic again.
+- **A new period keeps the guest's time.** The owed ticks and the part of a period that had passed are divided by it again, so the count of ticks elapsed may fall.
+- **A setting is refused** with the first of these that applies: `wrong_state`, `no_timer`, `period_out_of_range` (below 1, or 2^62 or more), `period_within_gap` (no longer than the minimum gap) and `time_out_of_range` (below 0, or 2^62 or more).
+- **Only the minimum gap limits the rate that a guest can ask for.** Under merging, or with a gap of 0, it can have a deadline every nanosecond, and one-shots can come that fast under any policy. If that would swamp your host, call `advance_to` less often than you're asked to.
 
 ## What's proved
 These hold for every `Config` and every order of calls. A guest *could take* a line that's pending, isn't masked, and is more urgent than its limit and than every handler that it's in.
@@ -90,27 +138,32 @@ These hold for every `Config` and every order of calls. A guest *could take* a l
 - A sleeping guest has nothing that it could take. It wakes in the call that gives it something and in no other, so never for a masked line, and just that call returns `:woke`.
 - `halt` puts a guest to sleep just if it has nothing to take.
 
-**Ticks**
-- Under repayment, ticks delivered plus ticks owed equal the periods that have passed since the guest's start, and no two are delivered closer together than the minimum gap.
-- Each delivery of the timer's line counts as one tick, and nothing else does. That line is pending whenever a tick is owed and the gap has passed, and at no other time.
-- It becomes pending at `next_deadline()` and no sooner. While there's no deadline, passing time gives the guest nothing new to take.
-- Lag is the period times the ticks that weren't delivered.
+**The timer**
+- A guest's clock plus its lag is never more than the time that its timer has spent periodic, and is less than one of its latest periods short of it.
+- A tick elapses for each period that passes while the timer is periodic. Setting a period divides the owed time by it again, and the other settings freeze that time.
+- Under repayment, ticks delivered plus ticks owed equal ticks elapsed, and no two are delivered closer together than the minimum gap, whatever settings come between.
+- While the timer is periodic, its line is pending just when a tick is owed and the gap has passed. Each delivery of it then counts as one tick and adds the period to the clock, and nothing else does either.
+- A one-shot's line is pending just when its time has come, and that time is the deadline unless the line is pending or masked. Taking it stops the timer, so it never comes twice, and changes no count, clock, lag or gap.
+- A stopped timer's line is never pending, so it never interrupts or wakes its guest, and there's no deadline.
+- A setting stays until the guest gives another, or takes its one-shot.
+- As time passes, the line becomes pending at `next_deadline()` and no sooner. While there's no deadline, passing time gives the guest nothing new to take.
+- Lag is the owed ticks at the latest period, plus each merged tick at the period under which it was merged.
 
 **Calls**
-- No call panics on arguments that fit their types, however long the guest has run. Any `Int` fits a line number or a priority limit.
-- A call is refused only if it names no line, raises or lowers the timer's, gives a limit outside 0 to 256, comes in the wrong state, has no handler to complete or turns time back. It then changes nothing. A `Config` is refused only if its timer has no level line, or a gap that isn't shorter than the period.
+- No call panics on arguments that fit their types, however long the guest has run. Any `Int` fits a line number, a priority limit, or the period or time in a setting.
+- A call is refused only if it names no line, raises or lowers the timer's, gives a limit outside 0 to 256, comes in the wrong state, has no handler to complete, turns time back, or gives a setting that's refused above. It then changes nothing. A `Config` is refused only if its timer has no level line, or a gap that isn't shorter than the period.
 - The calls in the table from `resume` to `unmask`, and reading the trace, never allocate.
 
 The proofs stop at the package's edge. Times are the ones given to `advance_to`, so the gap only holds on a real clock if the host calls that first, and a guest that woke only runs if the host resumes it. `Guest.new` and `loaded_slots` allocate, and can run out of memory.
 
 ## What's only tested
-- The trace, and the exits and their counts, including where the counts stop.
+- The trace, and the exits and their counts, including where the counts stop and that a setting takes exactly one.
 - Whether an arrival that doesn't wake the guest returns `:kicked` or `:held`.
 - That `resume`, and each exit which keeps the guest running, fills the slots, that the host leaves them alone between exits, and what `loaded_slots` reports.
-- That there's no deadline while the timer is masked, and the `merged` count in `tick_counts()`.
+- That there's no deadline while a periodic timer is masked, and the `merged` count in `tick_counts()`.
 - Which `Refusal` or `ConfigError` is given.
 
-Besides the examples, generated steps are run against a plain controller that has no slots or bitmaps (tests/model.tests). A model of the host (tests/host_model.tests) says exactly which trace entries, exits and slots each step should give. test/importer.sh releases a program that imports the package, and test/strict_host.sh one that makes every call under `must not panic`. test/readme.sh runs the example above under both policies, and checks what it prints.
+Besides the examples, generated steps are run against a plain controller that has no slots or bitmaps (tests/model.tests). A model of the host (tests/host_model.tests) says exactly which trace entries, exits and slots each step should give. tests/timer_numbers.tests gives the timer periods and times of every size. test/importer.sh releases a program that imports the package, and test/strict_host.sh one that makes every call under `must not panic`. test/readme.sh runs the examples above under both policies, and checks what they print.
 
 ## Speed
-bench/main.stet times an interrupt from `raise` to `complete`. With four slots, on one core of a shared x86-64 machine, that takes about 20 ns with up to 1,024 lines, 40 ns with 65,536 and 300 ns with a million. Tracing adds about 6 ns. An exit loads every slot again, so it takes longer when more are in use. Counting missed ticks takes the same time however many there are.
+bench/main.stet times an interrupt from `raise` to `complete`. With four slots, on one core of a shared x86-64 machine, that takes about 20 ns with up to 1,024 lines, 40 ns with 65,536 and 300 ns with a million. Tracing adds about 6 ns. An exit loads every slot again, so it takes longer when more are in use. Counting missed ticks takes the same time however many there are, and setting a period takes about 10 ns however much is owed.
