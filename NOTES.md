@@ -1,7 +1,7 @@
 # Notes
 
 ## Open questions
-None.
+**What should happen when a catch-up rate's spacing is shorter than the minimum gap?** The rate's ticket says that a tick is offered once the spacing has passed, whatever the period. SPEC.md says that repaid ticks never come closer than the gap (rule 5), and the ticket doesn't lift that. With a gap of 250, a rate of 200 and a period of 400, the spacing is 200, so both can't hold. The gap wins: ticks come 250 apart, and the guest catches up at 160%. Neither the guest nor the period is refused, since the ticket gives no such refusal. A host that wants the rate alone can declare a gap of 0.
 
 ## Rules that must always hold
 1. No interrupt is lost. One that's pushed out of a slot, or arrives while its guest is away, stays pending until the guest takes it or its device withdraws it. The timer withdraws its own only when the guest gives it a setting.
@@ -14,6 +14,7 @@ None.
 8. A call that's refused changes nothing.
 9. No setting gains or loses a guest time: its clock plus its lag is never more than the time that its timer has spent periodic, and is less than one period short of it.
 10. A stopped timer never interrupts or wakes its guest, and a one-shot never comes early or twice.
+11. A guest that's behind is offered its ticks at its declared catch-up rate, whatever period it has set, unless that would break rule 5.
 
 ## Other rules
 - A new guest is runnable, with nothing pending or masked, and its first tick elapses one period after its `start`, unless its timer starts stopped.
@@ -24,6 +25,10 @@ None.
 - A guest that halts inside a handler wakes only for something more urgent than that handler.
 - A tick is delivered when the guest acknowledges it, and is owed until then. The minimum gap runs from that moment, whatever settings come between.
 - Under repayment the minimum gap separates every two ticks, late or not, since a guest can't tell a repaid tick from a punctual one.
+- A timer that repays may be declared with a catch-up rate, a whole percentage from 101 to 10,000, which never changes. Its spacing is the latest period times 100, divided by the rate and rounded down.
+- With a rate, a periodic timer's tick is offered once it's owed, and both the spacing and the gap have passed since the guest took its last tick. That's the deadline too, and goes for a punctual tick as well. The first tick waits for neither.
+- A new period gives a new spacing at once, which still runs from the last tick taken. So that setting may raise or lower the line.
+- A guest is refused for the first of these: its timer's line isn't one of its lines, that line isn't level, the gap isn't shorter than the period, the timer has a rate and merges, or the rate is below 101 or above 10,000.
 - A minimum gap that isn't shorter than the period is refused, since the guest's clock could never catch up. That goes for the declared period of a timer that starts stopped too, though nothing else uses that period.
 - Owed ticks have no cap, since dropping any would break rule 4, and repayment needn't catch up.
 - The timer's line has to be a level line, and devices can't raise or lower it.
@@ -32,7 +37,7 @@ None.
 - A running guest can make its timer periodic, a one-shot or stopped, even in a handler or with the line masked. Each setting replaces the last, and takes exactly one exit, even if it changes nothing.
 - Ticks elapse and are offered only while the timer is periodic. Leaving that setting freezes the ticks owed and the part of a period that had passed.
 - Setting a period divides the owed ticks at the last period, plus that part, by the new one. The whole periods are owed (under merging one is, and the rest are merged), and the remainder counts toward the next tick. Ticks elapsed is restated as delivered plus owed plus merged, so it may fall.
-- A one-shot is pending from its time until the guest takes it, which stops the timer, or gives another setting. It wakes, exits and is traced as a tick is, but changes no count, clock or lag, and neither waits for a gap nor starts one.
+- A one-shot is pending from its time until the guest takes it, which stops the timer, or gives another setting. It wakes, exits and is traced as a tick is, but changes no count, clock or lag, and neither waits for a gap or a spacing nor starts one.
 - A setting is refused for the first of these: the guest isn't running, it has no timer, the period is below 1 or is 2^62 or more, the period isn't longer than the minimum gap, or the time is below 0 or is 2^62 or more.
 - A guest with no timer has a clock of 0, and no setting, which isn't the same as a stopped one.
 - `lowered` is only traced for a level line that was asserted, and `resampled` for one that still is. The timer's line is traced as `raised` when it becomes pending, at the time given to `advance_to`, as `lowered` when a setting ends that, and never as `coalesced`. So a tick that falls due while the line is pending has no `raised` of its own, and nor has a setting that leaves it pending. A setting's `raised` or `lowered` comes just before its exit.
