@@ -10,7 +10,7 @@ import ./core/controller { Controller }
 import ./core/exits { Exits }
 import ./core/lines { Lines }
 import ./core/slots
-import ./core/ticks { Ticks }
+import ./core/ticks { CatchUpRate, Ticks }
 import ./core/trace { Trace }
 
 pub type TickCount = ticks.TickCount
@@ -33,7 +33,16 @@ pub type TraceEntry = trace.TraceEntry
 
 // A timer asserts its line, which has to be a level line, whenever a tick or a one-shot is due.
 // Unless it starts stopped, it ticks with this period until its guest gives it a setting.
-pub data Timer { line: Int, period: Period, policy: TickPolicy, starts_stopped: Bool = false }
+pub data Timer {
+  line: Int,
+  period: Period,
+  policy: TickPolicy,
+  starts_stopped: Bool = false,
+
+  // How fast missed ticks are repaid, as a percentage of the rate at which they elapse. It has to
+  // be from 101 to 10,000, and the minimum gap still holds.
+  catch_up_rate: Int? = none,
+}
 
 pub data Config {
   lines: List<Line>,  // A line's number is its position here.
@@ -43,7 +52,12 @@ pub data Config {
   trace_capacity: Size = 0,  // How many unread entries to keep. With 0, nothing is traced.
 }
 
-pub type ConfigError = no_timer_line | timer_line_not_level | gap_too_long
+pub type ConfigError =
+  | no_timer_line
+  | timer_line_not_level
+  | gap_too_long
+  | rate_with_merging
+  | rate_out_of_range
 
 ConfigError is Shown {
   fn text(self) -> Text {
@@ -51,6 +65,8 @@ ConfigError is Shown {
       :no_timer_line => "the timer's line isn't one of the guest's lines"
       :timer_line_not_level => "the timer's line has to be a level line"
       :gap_too_long => "the minimum gap has to be shorter than the period, or no tick is made up"
+      :rate_with_merging => "a timer that merges its missed ticks can't have a catch-up rate"
+      :rate_out_of_range => "a catch-up rate has to be from 101 to 10,000 percent"
     }
   }
 }
@@ -111,15 +127,18 @@ pub type Guest {
       and @controller.bitmaps.has_pending(timer.rank) == timer.ticks.is_due(@now)
   }
 
-  // So a tick that's owed is held back by nothing but the gap or the timer's setting, and a
-  // one-shot is neither early nor late.
+  // So a tick that's owed is held back by nothing but the gap, the spacing or the timer's setting,
+  // and a one-shot is neither early nor late.
   claim if @timer is some(timer) and @timer_line() is some(line) {
     ticks = timer.ticks
     is_in_gap = ticks.policy is :repay(min_gap)
       and ticks.last_delivery is some(last)
       and @now - last < min_gap
+    is_in_spacing = ticks.rate is some(rate)
+      and ticks.last_delivery is some(last)
+      and @now - last < ticks.period * 100 / rate
     @has_pending(line) == match @timer_setting() {
-      some(:periodic(_)) => ticks.counts.owed > 0 and not is_in_gap
+      some(:periodic(_)) => ticks.counts.owed > 0 and not is_in_gap and not is_in_spacing
       some(:one_shot(time)) => @now >= time
       some(:stopped) | none => false
     }
@@ -247,9 +266,16 @@ fn wire(timer: Timer, ranked: Lines, start: Nanos) -> WiredTimer fails ConfigErr
   rank = ranked.rank_of(timer.line) else fail :no_timer_line
   if ranked.at(rank).trigger != :level { fail :timer_line_not_level }
   if not ticks.fits_gap(timer.policy, timer.period) { fail :gap_too_long }
-  var wired = WiredTimer { rank, ticks: Ticks.new(start, timer.period, timer.policy) }
+  rate = check_rate(timer)
+  var wired = WiredTimer { rank, ticks: Ticks.new(start, timer.period, timer.policy, rate) }
   if timer.starts_stopped { wired.ticks.stop(start) }
   wired
+}
+
+fn check_rate(timer: Timer) -> CatchUpRate? fails ConfigError {
+  number = try timer.catch_up_rate
+  if timer.policy == :merge { fail :rate_with_merging }
+  CatchUpRate.of(number) else fail :rate_out_of_range
 }
 
 // What the host's scheduler does
@@ -804,4 +830,5 @@ spec fn allows(policy: TickPolicy, setting: TimerSetting) -> Bool {
 spec fn can_work(timer: Timer, declared: [Line]) -> Bool {
   declared.get(timer.line)?.trigger == :level
     and if timer.policy is :repay(min_gap) { min_gap < timer.period }
+    and if timer.catch_up_rate is some(rate) { timer.policy != :merge and 101 <= rate <= 10_000 }
 }

@@ -15,6 +15,17 @@ pub fn fits_gap(policy: TickPolicy, period: Period) -> Bool {
   if policy is :repay(min_gap) { min_gap < period } else { true }
 }
 
+// How fast a guest's clock runs while it's repaid, as a percentage of its proper speed.
+pub type CatchUpRate = Int where 101 <= it <= 10_000
+
+// How long after one tick is taken the next has to wait. A rate never overrides the minimum gap.
+fn wait_for(policy: TickPolicy, rate: CatchUpRate?, period: Period) -> Nanos {
+  :repay(min_gap) = policy else return 0
+  percent = rate else return min_gap
+  spacing = period.mul_div(100, percent, :floor) else never
+  max(min_gap, spacing)
+}
+
 // What a guest has told its timer to do. A host passes on what its guest wrote, so any Int fits.
 pub type TimerSetting =
   | periodic(Int)  // It ticks with this period.
@@ -40,14 +51,19 @@ pub type Ticks {
   pub readonly period_start: Nanos,     // When the period began that hasn't yet made a tick.
   pub readonly frozen_part: Nanos = 0,  // How much of it had passed, if the timer isn't periodic.
   pub readonly policy: TickPolicy,
+  pub readonly rate: CatchUpRate?,
   pub readonly counts: TickCounts = TickCounts {},
   pub readonly clock: Nanos = 0,        // The time that the delivered ticks stand for.
   pub readonly merged_time: Nanos = 0,  // The same, for the merged ones.
   pub readonly last_delivery: Nanos? = none,
-  gap_end: Int = 0,  // It's kept, since each tick would otherwise work it out several times.
+
+  // These are kept, since each tick would otherwise work them out several times.
+  wait: Nanos,
+  wait_end: Int = 0,
 }
-  claim @gap_end
-    == if @policy is :repay(min_gap) and @last_delivery is some(last) { last + min_gap } else { 0 }
+  claim @wait == wait_for(@policy, @rate, @period)
+  claim @wait_end
+    == if @policy is :repay(_) and @last_delivery is some(last) { last + @wait } else { 0 }
   claim @counts.delivered + @counts.owed + @counts.merged == @counts.elapsed
   claim if @policy is :repay(_) { @counts.merged == 0 } else { @counts.owed <= 1 }
   claim if @policy is :repay(_) { @merged_time == 0 }
@@ -57,8 +73,13 @@ pub type Ticks {
   claim @clock + @merged_time + @counts.owed * @period <= @period_start
 
 // The first tick elapses one period after the start.
-pub fn Ticks.new(start: Nanos, period: Period, policy: TickPolicy) -> Ticks {
-  Ticks { period, period_start: start, policy }
+pub fn Ticks.new(
+  start: Nanos,
+  period: Period,
+  policy: TickPolicy,
+  rate: CatchUpRate? = none,
+) -> Ticks {
+  Ticks { period, period_start: start, policy, rate, wait: wait_for(policy, rate, period) }
 }
 
 // Counts the ticks that have elapsed by now, in the same time however many there are.
@@ -97,6 +118,13 @@ pub fn Ticks.set_period(edit self, period: Period, now: Nanos) {
   @counts.owed = 0
   @period = period
   @mode = :periodic
+
+  // Only a rate makes the wait depend on the period. It still runs from the last tick taken.
+  if @rate is not none {
+    @wait = wait_for(@policy, @rate, period)
+    if @policy is :repay(_) and @last_delivery is some(last) { @wait_end = last + @wait }
+  }
+
   @advance_to(now)
 }
 
@@ -132,7 +160,7 @@ pub fn Ticks.part(self, now: Nanos) -> Nanos {
 
 pub fn Ticks.is_due(self, now: Nanos) -> Bool {
   match @mode {
-    :periodic => @counts.owed > 0 and now >= @gap_end
+    :periodic => @counts.owed > 0 and now >= @wait_end
     :one_shot(time) => now >= time
     :stopped => false
   }
@@ -141,8 +169,8 @@ pub fn Ticks.is_due(self, now: Nanos) -> Bool {
 // When a tick or a one-shot will next be due, if none is due now.
 pub fn Ticks.due_at(self) -> Int? {
   match @mode {
-    :periodic if @counts.owed > 0 => @gap_end
-    :periodic => max(@next_elapses_at(), @gap_end)
+    :periodic if @counts.owed > 0 => @wait_end
+    :periodic => max(@next_elapses_at(), @wait_end)
     :one_shot(time) => time
     :stopped => none
   }
@@ -155,7 +183,7 @@ pub fn Ticks.acknowledge(edit self, now: Nanos) {
   if @mode == :periodic { @deliver(now) } else { @mode = :stopped }
 }
 
-// Records that the guest took a tick. The gap runs from here and not from when the tick was
+// Records that the guest took a tick. The wait runs from here and not from when the tick was
 // offered, or a guest that was slow to take one could get the next straight after it.
 fn Ticks.deliver(edit self, now: Nanos) {
   require @mode == :periodic and @is_due(now)
@@ -168,7 +196,7 @@ fn Ticks.deliver(edit self, now: Nanos) {
   @counts.owed -= 1
   @clock += @period
   @last_delivery = now
-  if @policy is :repay(min_gap) { @gap_end = now + min_gap }
+  if @policy is :repay(_) { @wait_end = now + @wait }
 }
 
 // The time that the ticks stand for which weren't delivered.

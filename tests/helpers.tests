@@ -1,4 +1,4 @@
-import virq { Config, Guest, Line, Priority, SlotCount, TraceEntry }
+import virq { Config, Guest, Line, Nanos, Priority, SlotCount, TraceEntry }
 
 pub fn edge_lines(priorities: [Priority]) -> List<Line> {
   priorities.map(priority => Line { priority })
@@ -27,4 +27,15 @@ pub fn handle_all(edit guest: Guest) -> List<Size> {
   var handled = List<Size>()
   while guest.acknowledge() is not none { handled.push(guest.complete()) }
   handled
+}
+
+// Runs the guest as a host would, by its deadlines, and returns when it took each tick.
+pub fn tick_times(edit guest: Guest, until: Nanos) -> List<Nanos> {
+  var times = List<Nanos>()
+  loop {
+    for _ in handle_all(edit guest) { times.push(guest.now) }
+    deadline = guest.next_deadline() else return times
+    if deadline > until { return times }
+    guest.advance_to(deadline)
+  }
 }

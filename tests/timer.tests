@@ -1,5 +1,5 @@
 import virq { Config, Guest, Line, Nanos, TickCounts, TickPolicy, Timer }
-import ./helpers { handle_all, started }
+import ./helpers { handle_all, started, tick_times }
 
 const clock = 0
 const key = 1
@@ -8,17 +8,6 @@ fn config_for(policy: TickPolicy, line: Int = clock) -> Config {
   Config {
     lines: [Line { priority: 1, trigger: :level }, Line { priority: 0 }],
     timer: Timer { line, period: 100, policy },
-  }
-}
-
-// Runs the guest as a host would, by its deadlines, and returns when it took each tick.
-fn tick_times(edit guest: Guest, until: Nanos) -> List<Nanos> {
-  var times = List<Nanos>()
-  loop {
-    for _ in handle_all(edit guest) { times.push(guest.now) }
-    deadline = guest.next_deadline() else return times
-    if deadline > until { return times }
-    guest.advance_to(deadline)
   }
 }
 

@@ -1,0 +1,134 @@
+// Timers that are declared with a catch-up rate.
+import virq { Config, Guest, Line, Nanos, TickCounts, Timer }
+import ./helpers { handle_all, read_trace, tick_times }
+
+const usual = Timer { line: 0, period: 1000, policy: :repay(250), catch_up_rate: 200 }
+
+fn config_for(timer: Timer) -> Config {
+  Config { lines: [Line { priority: 0, trigger: :level }], timer, trace_capacity: 16 }
+}
+
+fn resumed_at(now: Nanos, timer: Timer = usual) -> Guest {
+  var guest = Guest.new(config_for(timer))
+  guest.advance_to(now)
+  guest.resume()
+  guest
+}
+
+test "missed ticks are repaid a spacing apart, and with no rate a gap apart" {
+  var guest = resumed_at(3500)
+  expect tick_times(edit guest, until: 6000) == [3500, 4000, 4500, 5000, 5500, 6000]
+  expect guest.clock() == 6000 and guest.clock_lag() == 0 and guest.next_deadline() == 7000
+
+  var unpaced = resumed_at(3500, Timer { ..usual, catch_up_rate: none })
+  expect tick_times(edit unpaced, until: 4250) == [3500, 3750, 4000, 4250]
+  expect unpaced.next_deadline() == 5000
+}
+
+test "the spacing is rounded down, wakes a guest as it ends, and runs from the tick's taking" {
+  var guest = resumed_at(3000, Timer { ..usual, catch_up_rate: 150 })
+  expect handle_all(edit guest) == [0]
+  expect guest.halt() and guest.next_deadline() == 3666
+  expect guest.advance_to(3665) == :held and guest.state == :asleep
+  expect guest.advance_to(3666) == :woke
+  guest.advance_to(3900)
+  guest.resume()
+  expect handle_all(edit guest) == [0]
+  expect guest.tick_counts().owed == 1 and guest.next_deadline() == 4566
+}
+
+test "a new period gives a new spacing at once" {
+  var guest = resumed_at(3500)
+  expect handle_all(edit guest) == [0]
+  guest.set_timer(:periodic(600))
+  expect guest.tick_counts().owed == 4 and guest.next_deadline() == 3800
+  guest.set_timer(:periodic(2000))
+  expect guest.tick_counts().owed == 1 and guest.next_deadline() == 4500
+}
+
+test "a longer spacing can lower the line, and a shorter one raise it" {
+  var guest = resumed_at(3500)
+  expect handle_all(edit guest) == [0]
+  guest.advance_to(4000)
+  expect guest.is_pending(0)
+  _ = read_trace(edit guest)
+  guest.set_timer(:periodic(1500))
+  expect read_trace(edit guest).map(entry => entry.event) == [:lowered(0), :exited(:timer_change)]
+  expect guest.acknowledge() is none
+  expect guest.tick_counts().owed == 2 and guest.next_deadline() == 4250
+
+  guest.set_timer(:periodic(1001))
+  expect read_trace(edit guest).map(entry => entry.event) == [:raised(0), :exited(:timer_change)]
+  expect handle_all(edit guest) == [0]
+}
+
+test "a one-shot neither waits for a spacing nor starts one" {
+  var guest = resumed_at(3000)
+  expect handle_all(edit guest) == [0]
+  guest.advance_to(3100)
+  guest.set_timer(:one_shot(3200))
+  expect tick_times(edit guest, until: 3200) == [3200]
+  guest.set_timer(:periodic(1000))
+  expect guest.next_deadline() == 3500
+}
+
+test "a punctual tick also waits for the spacing after a late one" {
+  var guest = resumed_at(0)
+  expect tick_times(edit guest, until: 2000) == [1000, 2000]
+  guest.advance_to(3900)
+  expect handle_all(edit guest) == [0]
+  expect guest.tick_counts().owed == 0 and guest.next_deadline() == 4400
+}
+
+test "the fastest rate and the slowest" {
+  var fast = resumed_at(3000, Timer { ..usual, policy: :repay(0), catch_up_rate: 10_000 })
+  expect tick_times(edit fast, until: 3020) == [3000, 3010, 3020] and fast.next_deadline() == 4000
+
+  var slow = resumed_at(3000, Timer { ..usual, catch_up_rate: 101 })
+  expect handle_all(edit slow) == [0] and slow.next_deadline() == 3990
+}
+
+test "a rate is refused for merging and then for its range, after the other reasons" {
+  for rate in [100, 0, -1, 10_001, Int.max_value(), Int.min_value()] {
+    expect Guest.new(config_for(Timer { ..usual, catch_up_rate: rate })) fails :rate_out_of_range
+  }
+
+  merging = Timer { ..usual, policy: :merge, catch_up_rate: each(200, 0) }
+  expect Guest.new(config_for(merging)) fails :rate_with_merging
+
+  bad = Timer { ..usual, catch_up_rate: 0 }
+  expect Guest.new(Config { lines: [], timer: bad }) fails :no_timer_line
+  expect Guest.new(Config { lines: [Line { priority: 0 }], timer: bad }) fails :timer_line_not_level
+  expect Guest.new(config_for(Timer { ..bad, policy: :repay(1000) })) fails :gap_too_long
+}
+
+test "the minimum gap still holds when the rate makes the spacing shorter" {
+  var guest = resumed_at(3000, Timer { ..usual, catch_up_rate: 10_000 })
+  expect tick_times(edit guest, until: 4000) == [3000, 3250, 3500, 4000]
+}
+
+test "and when the guest's period does, until it sets a longer one" {
+  var guest = resumed_at(3500)
+  expect handle_all(edit guest) == [0]
+  guest.set_timer(:periodic(400))
+  expect tick_times(edit guest, until: 4000) == [3750, 4000]
+  guest.set_timer(:periodic(502))
+  expect guest.next_deadline() == 4251
+}
+
+test "a timer that starts stopped keeps its rate, and spaces ticks by the period that it's given" {
+  var guest = resumed_at(3000, Timer { ..usual, period: 1_000_000, starts_stopped: true })
+  guest.set_timer(:periodic(1000))
+  expect tick_times(edit guest, until: 4000) == [4000]
+  guest.advance_to(7000)
+  expect tick_times(edit guest, until: 7500) == [7000, 7500]
+}
+
+test "a 100 Hz guest makes up a minute's pause in a minute at 200%" {
+  second = 1_000_000_000
+  var guest = resumed_at(60 * second, Timer { ..usual, period: second / 100 })
+  expect tick_times(edit guest, until: 90 * second).size == 6001
+  expect guest.tick_counts() == TickCounts { elapsed: 9000, delivered: 6001, owed: 2999 }
+  _ = tick_times(edit guest, until: 120 * second)
+  expect guest.clock() == 120 * second and guest.clock_lag() == 0
+}
