@@ -146,6 +146,15 @@ fn check_steps(config: Config, steps: [Step]) {
 // Few priorities, so that ties are common.
 const priorities: List<u8> = [0, 1, 1, 2, 3, 128, 255]
 
+// Most rates are slow, since with these periods a fast one's spacing is 0.
+fn random_rate(edit rng: random.Rng) -> Int? {
+  match rng.below(8) {
+    0..=3 => none
+    4..=6 => 101 + rng.below(200)
+    else => 101 + rng.below(9900)
+  }
+}
+
 fn random_config(edit rng: random.Rng, line_count: Size) -> Config {
   var lines = List.filled_by(line_count, _ => Line {
     priority: priorities[rng.below(priorities.size)],
@@ -154,7 +163,14 @@ fn random_config(edit rng: random.Rng, line_count: Size) -> Config {
 
   period = 1 + rng.below(30)
   policy: TickPolicy = if rng.below(3) == 0 { :merge } else { :repay(rng.below(period)) }
-  timer = Timer { line: rng.below(line_count), period, policy, starts_stopped: rng.below(5) == 0 }
+  timer = Timer {
+    line: rng.below(line_count),
+    period,
+    policy,
+    starts_stopped: rng.below(5) == 0,
+    catch_up_rate: if policy == :merge { none } else { random_rate(edit rng) },
+  }
+
   lines[timer.line].trigger = :level
   Config {
     lines,

@@ -57,6 +57,10 @@ pub fn Model.is_pending(self, line: Int) -> Bool {
   if @setting == :stopped { return false }
   if @setting is some(:one_shot(time)) { return @now >= time }
   if timer.policy is :repay(gap) and @last_tick is some(last) and @now - last < gap { return false }
+  if timer.catch_up_rate is some(rate) and @last_tick is some(last) {
+    if @now - last < @period * 100 / rate { return false }
+  }
+
   @ticks.owed > 0
 }
 
