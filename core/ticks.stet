@@ -22,7 +22,9 @@ pub type CatchUpRate = Int where 101 <= it <= 10_000
 fn wait_for(policy: TickPolicy, rate: CatchUpRate?, period: Period) -> Nanos {
   :repay(min_gap) = policy else return 0
   percent = rate else return min_gap
-  spacing = period.mul_div(100, percent, :floor) else never
+
+  // This is period * 100 / percent, in two parts so that it can't overflow.
+  spacing = period / percent * 100 + period % percent * 100 / percent
   max(min_gap, spacing)
 }
 
@@ -117,7 +119,6 @@ pub fn Ticks.set_period(edit self, period: Period, now: Nanos) {
   @counts.elapsed -= @counts.owed
   @counts.owed = 0
   @period = period
-  @mode = :periodic
 
   // Only a rate makes the wait depend on the period. It still runs from the last tick taken.
   if @rate is not none {
@@ -125,6 +126,7 @@ pub fn Ticks.set_period(edit self, period: Period, now: Nanos) {
     if @policy is :repay(_) and @last_delivery is some(last) { @wait_end = last + @wait }
   }
 
+  @mode = :periodic
   @advance_to(now)
 }
 
