@@ -50,8 +50,8 @@ fn backlog(edit guest: Guest, line_count: Size) -> Int {
 }
 
 // The guest is away for over two hours, and is then repaid each millisecond's tick.
-fn repayment() -> Int {
-  timer = Timer { line: 0, period: 1_000_000, policy: :repay(1000) }
+fn repayment(catch_up_rate: Int? = none) -> Int {
+  timer = Timer { line: 0, period: 1_000_000, policy: :repay(1000), catch_up_rate }
   var guest = Guest.new(Config { lines: [Line { priority: 0, trigger: :level }], timer })
   guest.advance_to(interrupts * timer.period)
   guest.resume()
@@ -65,8 +65,8 @@ fn repayment() -> Int {
 }
 
 // The guest is owed all of an absence, and keeps changing the period in which that's counted.
-fn settings(absence: Nanos) -> Int {
-  timer = Timer { line: 0, period: 1000, policy: :repay(0) }
+fn settings(absence: Nanos, catch_up_rate: Int? = none) -> Int {
+  timer = Timer { line: 0, period: 1000, policy: :repay(0), catch_up_rate }
   var guest = Guest.new(Config { lines: [Line { priority: 0, trigger: :level }], timer })
   guest.advance_to(absence)
   guest.resume()
@@ -91,6 +91,8 @@ fn main() {
   var traced = running_guest(1024, trace_capacity: 1024)
   report("1024 lines, one by one, traced", () => one_by_one(edit traced, 1024))
   report("repaid ticks", () => repayment())
+  report("repaid ticks, at 200%", () => repayment(200))
   report("new periods, with 2 us owed", () => settings(2000))
   report("new periods, with 146 years owed", () => settings((1 << 62) - 1))
+  report("new periods, at 200%", () => settings((1 << 62) - 1, 200))
 }
