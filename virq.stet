@@ -179,6 +179,7 @@ pub type Guest {
   claim every pub method { identical(@controller.lines, old @controller.lines) }
   claim every pub method { @controller.slots.count() == (old @controller.slots).count() }
   claim every pub method { @timer_wiring() == (old self).timer_wiring() }
+  claim every pub method { @catch_up_rate() == (old self).catch_up_rate() }
 
   // A setting stays until the guest replaces it or takes its one-shot.
   claim every pub method except [acknowledge, set_timer] {
@@ -240,6 +241,8 @@ pub fn Guest.new(config: Config) -> Guest fails ConfigError {
   claim if succeeds and config.timer is some(declared) {
     result.timer_wiring() == some((result.controller.lines.rank_of(declared.line), declared.policy))
       and result.timer?.ticks.period == declared.period
+      and result.catch_up_rate() == declared.catch_up_rate
+      and result.last_tick() is none
       and result.timer_setting()
         == some(if declared.starts_stopped { :stopped } else { :periodic(declared.period) })
   }
@@ -366,6 +369,11 @@ pub fn Guest.next_deadline(self) -> Nanos? {
     if @has_pending(line) or @has_masked(line) { result is none } else { result == time }
   }
 
+  // A guest that's behind never waits a whole period between ticks, or it couldn't catch up.
+  claim if @timer_setting() is some(:periodic(period)) and @tick_counts().owed > 0 {
+    if result is some(deadline) { @last_tick() is some(last) and deadline - last < period }
+  }
+
   timer = try @timer
   if @controller.bitmaps.is_pending(timer.rank) or @controller.bitmaps.is_masked(timer.rank) {
     return none
@@ -452,6 +460,14 @@ pub inline fn Guest.acknowledge(edit self) -> Size? fails Refusal {
         and if before.ticks.policy is :repay(min_gap) and before.ticks.last_delivery is some(last) {
           @now - last >= min_gap
         }
+    }
+  }
+
+  // From one tick to the next, the clock never outruns its rate by a whole nanosecond of the
+  // host's.
+  claim if @catch_up_rate() is some(rate) and (old self).last_tick() is some(last) {
+    if @clock() != (old self).clock() {
+      (@clock() - (old self).clock()) * 100 < (@now - last + 1) * rate
     }
   }
 
@@ -810,6 +826,11 @@ spec fn Guest.timer_wiring(self) -> (Rank?, TickPolicy)? {
   timer = try @timer
   (some(timer.rank), timer.ticks.policy)
 }
+
+spec fn Guest.catch_up_rate(self) -> Int? { try (try @timer).ticks.rate }
+
+// When the guest last took a tick.
+spec fn Guest.last_tick(self) -> Int? { try (try @timer).ticks.last_delivery }
 
 // How long the timer has been periodic. The claims show that it is that, since it starts at 0 and
 // changes only in `advance_to`, by the time that passes while the timer is periodic.

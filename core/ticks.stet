@@ -20,6 +20,10 @@ pub type CatchUpRate = Int where 101 <= it <= 10_000
 
 // How long after one tick is taken the next has to wait. A rate never overrides the minimum gap.
 fn wait_for(policy: TickPolicy, rate: CatchUpRate?, period: Period) -> Nanos {
+  claim if policy is :repay(min_gap) and rate is some(percent) {
+    result == max(min_gap, period * 100 / percent)
+  }
+
   :repay(min_gap) = policy else return 0
   percent = rate else return min_gap
 
@@ -63,7 +67,12 @@ pub type Ticks {
   wait: Nanos,
   wait_end: Int = 0,
 }
-  claim @wait == wait_for(@policy, @rate, @period)
+  claim if @policy == :merge { @rate is none and @wait == 0 }
+  claim @wait < @period
+  claim if @policy is :repay(min_gap) {
+    @wait == if @rate is some(rate) { max(min_gap, @period * 100 / rate) } else { min_gap }
+  }
+
   claim @wait_end
     == if @policy is :repay(_) and @last_delivery is some(last) { last + @wait } else { 0 }
   claim @counts.delivered + @counts.owed + @counts.merged == @counts.elapsed
@@ -81,6 +90,8 @@ pub fn Ticks.new(
   policy: TickPolicy,
   rate: CatchUpRate? = none,
 ) -> Ticks {
+  require fits_gap(policy, period) and (policy != :merge or rate is none)
+
   Ticks { period, period_start: start, policy, rate, wait: wait_for(policy, rate, period) }
 }
 
@@ -114,6 +125,7 @@ pub fn Ticks.advance_to(edit self, now: Nanos) {
 // Takes back the ticks that are owed, and counts their time again in ticks of a new period.
 pub fn Ticks.set_period(edit self, period: Period, now: Nanos) {
   require now >= @period_start and now - @period_start >= @part(now)
+  require fits_gap(@policy, period)
 
   @period_start = now - @part(now) - @counts.owed * @period
   @counts.elapsed -= @counts.owed
@@ -123,7 +135,7 @@ pub fn Ticks.set_period(edit self, period: Period, now: Nanos) {
   // Only a rate makes the wait depend on the period. It still runs from the last tick taken.
   if @rate is not none {
     @wait = wait_for(@policy, @rate, period)
-    if @policy is :repay(_) and @last_delivery is some(last) { @wait_end = last + @wait }
+    if @last_delivery is some(last) { @wait_end = last + @wait }
   }
 
   @mode = :periodic
