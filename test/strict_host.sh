@@ -14,21 +14,23 @@ import host/virq { Config, Line, Timer }
 import ./strict
 
 fn main() {
+  numbers = Env.args().filter_map(arg => arg.to_int())
+  catch_up_rate = numbers.get(4).map(rate => rate)
   config = Config {
     lines: [Line { priority: 0, trigger: :level }, Line { priority: 8 }],
-    timer: Timer { line: 0, period: 1000, policy: :repay(250) },
+    timer: Timer { line: 0, period: 1000, policy: :repay(250), catch_up_rate },
     trace_capacity: 64,
   }
 
-  numbers = Env.args().filter_map(arg => arg.to_int())
   Console.print(strict.run(config, numbers[0], numbers[1], numbers[2], numbers[3], 3000))
 }
 END
 
-# It takes a line, a limit, a one-shot's time and a period, and then what they should give.
+# It takes a line, a limit, a one-shot's time and a period, and then what they should give. Last
+# comes the catch-up rate, if there is one.
 expect_output() {
-  output=$(out/main "$1" "$2" "$3" "$4")
-  [ "$output" = "$5" ] || { echo "$1 $2 $3 $4 gave: $output"; exit 1; }
+  output=$(out/main "$1" "$2" "$3" "$4" ${6-})
+  [ "$output" = "$5" ] || { echo "$1 $2 $3 $4 ${6-} gave: $output"; exit 1; }
 }
 
 cat > src/strict.stet <<'END'
@@ -98,3 +100,6 @@ expect_output 1 256 0 9223372036854775807 \
 expect_output 1 256 0 250 "a period of 250 isn't longer than the minimum gap"
 expect_output 1 257 0 1000 "a priority limit runs from 0 to 256, so it can't be 257"
 expect_output 9223372036854775807 0 0 1000 "the guest has no line 9223372036854775807"
+expect_output 1 256 0 1000 \
+  "runnable [true, false, false] (2000, 2, 3500) (1000, periodic(1000)) (2, 8) [] resumed" 200
+expect_output 1 256 0 1000 "a catch-up rate has to be from 101 to 10,000 percent" 9223372036854775807
