@@ -125,7 +125,7 @@ pub fn Ticks.advance_to(edit self, now: Nanos) {
 // Takes back the ticks that are owed, and counts their time again in ticks of a new period.
 pub fn Ticks.set_period(edit self, period: Period, now: Nanos) {
   require now >= @period_start and now - @period_start >= @part(now)
-  require fits_gap(@policy, period)
+  proved require fits_gap(@policy, period)
 
   @period_start = now - @part(now) - @counts.owed * @period
   @counts.elapsed -= @counts.owed
