@@ -79,6 +79,13 @@ Before you choose `:repay` and a gap, weigh two things:
 | `timer_change` | It gives its timer a setting, and that's accepted. |
 | `mask_change`, `halt`, `preemption` | A line is masked or unmasked, it falls asleep, or it's preempted. |
 
+## Choosing a catch-up rate
+With only a gap, a guest that's behind gets a tick in every gap, so its clock races and its timeouts fire early. To slow that down, give a timer that repays a rate, as in `Timer { line: 0, period: 1000, policy: :repay(250), catch_up_rate: 200 }`. Each tick then waits for a *spacing* after the guest took the last, which is the latest period times 100, divided by the rate and rounded down. `Guest.new` refuses a rate under merging (`rate_with_merging`), and then any `Int` that isn't from 101 to 10,000 (`rate_out_of_range`).
+
+- **Choose the highest rate that the guest's timeouts can bear.** At 200 its clock runs twice as fast while it's behind, so they fire in half the time, and a minute's pause takes a minute to make up. At 110 they're 9% short, and it takes ten minutes.
+- **A guest with too small a share of the processor won't catch up.** It only takes ticks while it runs, so it needs a share of more than about 100 divided by the rate, which is half at 200.
+- **The minimum gap still holds.** If the rate or a short period makes the spacing shorter than the gap, ticks come a gap apart, and the guest catches up more slowly than the rate says. With a gap of 0, only the rate counts.
+
 ## Setting the timer
 A timer starts out periodic, unless it's declared with `starts_stopped: true`. A running guest can then give it any setting, even in a handler or with the line masked. This one ticks at 1000 Hz, and goes idle for a second on a one-shot:
 
@@ -118,11 +125,11 @@ fn sleep_until_interrupt(edit guest: Guest) {
 1001000000: line 0, clock 1000000, lag 0
 ```
 
-- **A one-shot** makes the line pending at its time, or at once if that has come. Taking it leaves the timer stopped. It isn't a tick, so it changes no count, clock or lag, and has nothing to do with the minimum gap.
+- **A one-shot** makes the line pending at its time, or at once if that has come. Taking it leaves the timer stopped. It isn't a tick, so it changes no count, clock or lag, and has nothing to do with the minimum gap or the spacing.
 - **Ticks only elapse while the timer is periodic,** so the guest's clock leaves out the time that it wasn't. Ticks that were owed stay owed, and are offered once it's periodic again.
-- **A new period keeps the guest's time.** The owed ticks and the part of a period that had passed are divided by it again, so the count of ticks elapsed may fall.
+- **A new period keeps the guest's time.** The owed ticks and the part of a period that had passed are divided by it again, so the count of ticks elapsed may fall. With a catch-up rate it also gives a new spacing at once, which still runs from the last tick taken.
 - **A setting is refused** with the first of these that applies: `wrong_state`, `no_timer`, `period_out_of_range` (below 1, or 2^62 or more), `period_within_gap` (no longer than the minimum gap) and `time_out_of_range` (below 0, or 2^62 or more).
-- **Only the minimum gap limits the rate that a guest can ask for.** Under merging, or with a gap of 0, it can have a deadline every nanosecond, and one-shots can come that fast under any policy. If that would swamp your host, call `advance_to` less often than you're asked to.
+- **Only the minimum gap limits how often a guest can ask to be interrupted.** Under merging, or with a gap of 0 and any catch-up rate or none, it can have a deadline every nanosecond, and one-shots can come that fast under any policy. If that would swamp your host, call `advance_to` less often than you're asked to.
 
 ## What's proved
 These hold for every `Config` and every order of calls. A guest *could take* a line that's pending, isn't masked, and is more urgent than its limit and than every handler that it's in.
@@ -142,16 +149,17 @@ These hold for every `Config` and every order of calls. A guest *could take* a l
 - A guest's clock plus its lag is never more than the time that its timer has spent periodic, and is less than one of its latest periods short of it.
 - A tick elapses for each period that passes while the timer is periodic. Setting a period divides the owed time by it again, and the other settings freeze that time.
 - Under repayment, ticks delivered plus ticks owed equal ticks elapsed, and no two are delivered closer together than the minimum gap, whatever settings come between.
-- While the timer is periodic, its line is pending just when a tick is owed and the gap has passed. Each delivery of it then counts as one tick and adds the period to the clock, and nothing else does either.
-- A one-shot's line is pending just when its time has come, and that time is the deadline unless the line is pending or masked. Taking it stops the timer, so it never comes twice, and changes no count, clock, lag or gap.
+- While the timer is periodic, its line is pending just when a tick is owed and the gap has passed since the last was taken, and so has the spacing if there's a catch-up rate. The first tick waits for neither. Each delivery of it then counts as one tick and adds the period to the clock, and nothing else does either.
+- The catch-up rate stays as it was declared. From one tick to the next, the guest's clock runs no faster than that, apart from the spacing's rounding of under a nanosecond. While a tick is owed and the timer is periodic, any deadline is less than a period after the last tick.
+- A one-shot's line is pending just when its time has come, and that time is the deadline unless the line is pending or masked. Taking it stops the timer, so it never comes twice, and changes no count, clock or lag, and starts no gap or spacing.
 - A stopped timer's line is never pending, so it never interrupts or wakes its guest, and there's no deadline.
 - A setting stays until the guest gives another, or takes its one-shot.
 - As time passes, the line becomes pending at `next_deadline()` and no sooner. While there's no deadline, passing time gives the guest nothing new to take.
 - Lag is the owed ticks at the latest period, plus each merged tick at the period under which it was merged.
 
 **Calls**
-- No call panics on arguments that fit their types, however long the guest has run. Any `Int` fits a line number, a priority limit, or the period or time in a setting.
-- A call is refused only if it names no line, raises or lowers the timer's, gives a limit outside 0 to 256, comes in the wrong state, has no handler to complete, turns time back, or gives a setting that's refused above. It then changes nothing. A `Config` is refused only if its timer has no level line, or a gap that isn't shorter than the period.
+- No call panics on arguments that fit their types, however long the guest has run. Any `Int` fits a line number, a priority limit, a catch-up rate, or the period or time in a setting.
+- A call is refused only if it names no line, raises or lowers the timer's, gives a limit outside 0 to 256, comes in the wrong state, has no handler to complete, turns time back, or gives a setting that's refused above. It then changes nothing. A `Config` is refused only if its timer has no level line, a gap that isn't shorter than the period, or a catch-up rate that's under merging or outside 101 to 10,000.
 - The calls in the table from `resume` to `unmask`, and reading the trace, never allocate.
 
 The proofs stop at the package's edge. Times are the ones given to `advance_to`, so the gap only holds on a real clock if the host calls that first, and a guest that woke only runs if the host resumes it. `Guest.new` and `loaded_slots` allocate, and can run out of memory.
@@ -163,7 +171,7 @@ The proofs stop at the package's edge. Times are the ones given to `advance_to`,
 - That there's no deadline while a periodic timer is masked, and the `merged` count in `tick_counts()`.
 - Which `Refusal` or `ConfigError` is given.
 
-Besides the examples, generated steps are run against a plain controller that has no slots or bitmaps (tests/model.tests). A model of the host (tests/host_model.tests) says exactly which trace entries, exits and slots each step should give. tests/timer_numbers.tests gives the timer periods and times of every size. test/importer.sh releases a program that imports the package, and test/strict_host.sh one that makes every call under `must not panic`. test/readme.sh runs the examples above under both policies, and checks what they print.
+Besides the examples, generated steps are run against a plain controller that has no slots or bitmaps (tests/model.tests). A model of the host (tests/host_model.tests) says exactly which trace entries, exits and slots each step should give. tests/timer_numbers.tests gives the timer periods and times of every size, with and without a catch-up rate. test/importer.sh releases a program that imports the package, and test/strict_host.sh one that makes every call under `must not panic`. test/readme.sh runs the examples above under both policies, and checks what they print.
 
 ## Speed
-bench/main.stet times an interrupt from `raise` to `complete`. With four slots, on one core of a shared x86-64 machine, that takes about 20 ns with up to 1,024 lines, 40 ns with 65,536 and 300 ns with a million. Tracing adds about 6 ns. An exit loads every slot again, so it takes longer when more are in use. Counting missed ticks takes the same time however many there are, and setting a period takes about 10 ns however much is owed.
+bench/main.stet times an interrupt from `raise` to `complete`. With four slots, on one core of a shared x86-64 machine, that takes about 20 ns with up to 1,024 lines, 40 ns with 65,536 and 300 ns with a million. Tracing adds about 6 ns. An exit loads every slot again, so it takes longer when more are in use. Counting missed ticks takes the same time however many there are, and setting a period takes about 10 ns however much is owed. A catch-up rate adds about 2 ns to that, and nothing to a tick.
