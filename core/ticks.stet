@@ -68,7 +68,7 @@ pub type Ticks {
   wait_end: Int = 0,
 }
   claim if @policy == :merge { @rate is none and @wait == 0 }
-  claim @wait < @period
+  claim if fits_gap(@policy, @period) { @wait < @period }
   claim if @policy is :repay(min_gap) {
     @wait == if @rate is some(rate) { max(min_gap, @period * 100 / rate) } else { min_gap }
   }
@@ -90,7 +90,7 @@ pub fn Ticks.new(
   policy: TickPolicy,
   rate: CatchUpRate? = none,
 ) -> Ticks {
-  require fits_gap(policy, period) and (policy != :merge or rate is none)
+  require policy != :merge or rate is none
 
   Ticks { period, period_start: start, policy, rate, wait: wait_for(policy, rate, period) }
 }
@@ -125,7 +125,6 @@ pub fn Ticks.advance_to(edit self, now: Nanos) {
 // Takes back the ticks that are owed, and counts their time again in ticks of a new period.
 pub fn Ticks.set_period(edit self, period: Period, now: Nanos) {
   require now >= @period_start and now - @period_start >= @part(now)
-  proved require fits_gap(@policy, period)
 
   @period_start = now - @part(now) - @counts.owed * @period
   @counts.elapsed -= @counts.owed
