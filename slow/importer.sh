@@ -1,6 +1,7 @@
 #!/bin/sh
 # A program that imports the package can be released, even if a claim of its own rests on the
 # package's. Its release proves those again, without the proofs that are saved here.
+# It takes over a minute, so the gate doesn't run it. Run it from the project's top.
 set -e
 package=$PWD
 program=$(mktemp -d)
