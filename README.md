@@ -145,17 +145,22 @@ These hold for every `Config` and every order of calls. A guest *could take* a l
 - A sleeping guest has nothing that it could take. It wakes in the call that gives it something and in no other, so never for a masked line, and just that call returns `:woke`.
 - `halt` puts a guest to sleep just if it has nothing to take.
 
-**The timer**
-- A guest's clock plus its lag is never more than the time that its timer has spent periodic, and is less than one of its latest periods short of it.
-- A tick elapses for each period that passes while the timer is periodic. Setting a period divides the owed time by it again, and the other settings freeze that time.
+**Ticks and the clock**
+- A tick elapses for each period that passes while the timer is periodic. Setting a period divides the owed time by the new one, and the other settings freeze that time.
+- While the timer is periodic, its line is pending just when a tick is owed, and both the minimum gap and any spacing have passed since the guest took the last. The first tick waits for neither.
+- Each tick that the guest takes counts as one delivered, and adds the period to its clock. Nothing else does either.
 - Under repayment, ticks delivered plus ticks owed equal ticks elapsed, and no two are delivered closer together than the minimum gap, whatever settings come between.
-- While the timer is periodic, its line is pending just when a tick is owed and the gap has passed since the last was taken, and so has the spacing if there's a catch-up rate. The first tick waits for neither. Each delivery of it then counts as one tick and adds the period to the clock, and nothing else does either.
-- The catch-up rate stays as it was declared. From one tick to the next, the guest's clock runs no faster than that, apart from the spacing's rounding of under a nanosecond. While a tick is owed and the timer is periodic, any deadline is less than a period after the last tick.
-- A one-shot's line is pending just when its time has come, and that time is the deadline unless the line is pending or masked. Taking it stops the timer, so it never comes twice, and changes no count, clock or lag, and starts no gap or spacing.
-- A stopped timer's line is never pending, so it never interrupts or wakes its guest, and there's no deadline.
-- A setting stays until the guest gives another, or takes its one-shot.
-- As time passes, the line becomes pending at `next_deadline()` and no sooner. While there's no deadline, passing time gives the guest nothing new to take.
 - Lag is the owed ticks at the latest period, plus each merged tick at the period under which it was merged.
+- A guest's clock plus its lag is never more than the time that its timer has spent periodic, and falls short of it by less than the latest period.
+- The catch-up rate stays as it was declared. From one tick to the next, the guest's clock runs no faster than that rate, except that each tick may come under a nanosecond early. That adds up if the period is tiny: with a gap of 0 and a rate of 200, a period of 3 ns catches up at 300%, and one of 1 ns all at once.
+
+**Settings and deadlines**
+- A setting stays until the guest gives another, or takes its one-shot.
+- A one-shot's line is pending just when its time has come. That time is the deadline, unless the line is pending or masked.
+- Taking a one-shot stops the timer, so it never comes twice. It changes no count, clock or lag, and starts no gap or spacing.
+- A stopped timer's line is never pending, so it never interrupts or wakes its guest, and there's no deadline.
+- As time passes, the timer's line becomes pending at `next_deadline()` and no sooner. While there's no deadline, passing time gives the guest nothing new to take.
+- While a periodic timer owes a tick, any deadline is less than a period after the guest took the last.
 
 **Calls**
 - No call panics on arguments that fit their types, however long the guest has run. Any `Int` fits a line number, a priority limit, a catch-up rate, or the period or time in a setting.
@@ -163,6 +168,8 @@ These hold for every `Config` and every order of calls. A guest *could take* a l
 - The calls in the table from `resume` to `unmask`, and reading the trace, never allocate.
 
 The proofs stop at the package's edge. Times are the ones given to `advance_to`, so the gap only holds on a real clock if the host calls that first, and a guest that woke only runs if the host resumes it. `Guest.new` and `loaded_slots` allocate, and can run out of memory.
+
+**It's proved when a tick is offered, and not that a guest catches up.** The gap and the spacing run from when the guest takes a tick, so any delay is added to them, even for a guest that has the whole processor. If its host only calls `advance_to` every 4 ms, a 1000 Hz guest with a rate, or a gap above 0, gets one tick in four, and falls ever further behind.
 
 ## What's only tested
 - The trace, and the exits and their counts, including where the counts stop and that a setting takes exactly one.
