@@ -1,0 +1,47 @@
+// Guests whose hosts give them the time, or a processor, later than their deadlines.
+import virq { Config, Guest, Line, Nanos, Timer }
+import ./helpers { handle_all, started }
+
+const microsecond = 1000
+const millisecond = 1_000_000
+const second = 1_000_000_000
+
+fn guest_with(period: Nanos, gap: Nanos, catch_up_rate: Int?) -> Guest {
+  started(Config {
+    lines: [Line { priority: 0, trigger: :level }],
+    timer: Timer { line: 0, period, policy: :repay(gap), catch_up_rate },
+  })
+}
+
+// Takes the next tick this long after it's offered. One that's pending was offered just now.
+fn take_late(edit guest: Guest, delay: Nanos) {
+  offered = guest.next_deadline() else guest.now
+  guest.advance_to(offered + delay)
+  expect guest.acknowledge() == 0 and guest.complete() == 0
+}
+
+test "a guest that takes each tick a little late has no lag" {
+  (rate, delay) = each((200, 600), (101, 50))
+  var guest = guest_with(period: 1000, gap: 0, catch_up_rate: rate)
+  for _ in 0..1000 { take_late(edit guest, delay) }
+  expect guest.now == 1_000_000 + delay
+  expect guest.clock_lag() == 0 and guest.next_deadline() == 1_001_000
+}
+
+test "nor has a 1000 Hz guest, after ten seconds of that" {
+  (rate, delay) = each((200, 600 * microsecond), (101, 50 * microsecond))
+  var guest = guest_with(period: millisecond, gap: 0, catch_up_rate: rate)
+  while guest.now < 10 * second { take_late(edit guest, delay) }
+  expect guest.clock() == 10 * second and guest.clock_lag() == 0
+}
+
+test "a guest that's given the time every millisecond makes up a pause at 110%" {
+  var guest = guest_with(period: 10 * millisecond, gap: 0, catch_up_rate: 110)
+  for now in second..=12 * second by millisecond {
+    guest.advance_to(now)
+    _ = handle_all(edit guest)
+    if guest.clock_lag() == 0 { break }
+  }
+
+  expect guest.now == 10_819 * millisecond and guest.clock_lag() == 0
+}
