@@ -1,4 +1,5 @@
 // Guests whose hosts give them the time, or a processor, later than their deadlines.
+import random
 import virq { Config, Guest, Line, Nanos, Timer }
 import ./helpers { handle_all, started }
 
@@ -44,4 +45,27 @@ test "a guest that's given the time every millisecond makes up a pause at 110%" 
   }
 
   expect guest.now == 10_819 * millisecond and guest.clock_lag() == 0
+}
+
+// Most rates are slow, since those leave the least room for lateness.
+fn random_rate(edit rng: random.Rng) -> Int? {
+  match rng.below(8) {
+    0 => none
+    1..=5 => 101 + rng.below(100)
+    else => 101 + rng.below(9900)
+  }
+}
+
+test "a guest that's less than its period minus its gap late is never owed three ticks" (
+  seed: u32,
+) {
+  var rng = random.new(seed)
+  period = 1 + rng.below(1 << (1 + rng.below(50)))
+  gap = if rng.below(2) == 0 { 0 } else { rng.below(period) }
+  var guest = guest_with(period, gap, random_rate(edit rng))
+  longest = period - gap - 1
+  for _ in 0..300 {
+    take_late(edit guest, if rng.below(2) == 0 { longest } else { rng.below(longest + 1) })
+    expect guest.tick_counts().owed <= 1  // The tick that it just took was owed too.
+  }
 }
