@@ -132,3 +132,14 @@ test "a 100 Hz guest makes up a minute's pause in a minute at 200%" {
   _ = tick_times(edit guest, until: 120 * second)
   expect guest.clock() == 120 * second and guest.clock_lag() == 0
 }
+
+test "a very short period keeps to the rate" {
+  var guest = resumed_at(30, Timer { ..usual, period: 3, policy: :repay(0) })
+  expect tick_times(edit guest, until: 39) == [30, 31, 33, 34, 36, 37, 39]
+}
+
+test "and so does the shortest" {
+  var guest = resumed_at(1000, Timer { ..usual, period: 1, policy: :repay(0) })
+  times = tick_times(edit guest, until: 1003)
+  expect guest.clock_lag() == 995 and times == [1000, 1000, 1001, 1001, 1002, 1002, 1003, 1003]
+}
