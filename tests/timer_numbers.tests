@@ -1,5 +1,6 @@
 // The model counts a nanosecond at a time, so it can't follow the largest periods and times.
 // These tests check what must hold for numbers of any size.
+import random
 import virq { Config, Guest, Line, Nanos, TickCounts, TickPolicy, Timer, TimerSetting }
 import ./helpers { handle_all, started }
 
@@ -89,6 +90,32 @@ test "ticks are offered at the rate, whatever periods are set" (rate: Rate, peri
 
     expect guest.acknowledge() == 0 and guest.complete() == 0
     taken = guest.now
+  }
+}
+
+data Tick { at: Nanos, period: Int, clock: Nanos }
+
+test "from any tick to any later one, the clock is at most a tick ahead of its rate" (seed: u32) {
+  var rng = random.new(seed), period = 1000, earlier_ticks = List<Tick>()
+  rate = 101 + rng.below(each(200, 9900))
+  longest = 1 << rng.below(each(4, 40))
+  var guest = guest_with(:repay(0), rate)
+  guest.advance_to(1 << 60)
+  for _ in 0..100 {
+    if rng.below(4) == 0 {
+      period = 1 + rng.below(longest)
+      guest.set_timer(:periodic(period))
+    }
+
+    delay = if rng.below(8) == 0 { rng.below(2 * longest) } else { 0 }
+    guest.advance_to((guest.next_deadline() else guest.now) + delay)
+    expect guest.acknowledge() == 0 and guest.complete() == 0
+    for earlier in earlier_ticks {
+      gain = guest.clock() - earlier.clock
+      expect (gain - earlier.period) * 100 < (guest.now - earlier.at + 1) * rate
+    }
+
+    earlier_ticks.push(Tick { at: guest.now, period, clock: guest.clock() })
   }
 }
 
