@@ -1,7 +1,7 @@
 # Notes
 
 ## Open questions
-**What should happen when a catch-up rate's spacing is shorter than the minimum gap?** The rate's ticket says that a tick is offered once the spacing has passed, whatever the period. SPEC.md says that repaid ticks never come closer than the gap (rule 5), and the ticket doesn't lift that. With a gap of 250, a rate of 200 and a period of 400, the spacing is 200, so both can't hold. The gap wins: ticks come 250 apart, and the guest catches up at 160%. Neither the guest nor the period is refused, since the ticket gives no such refusal. A host that wants the rate alone can declare a gap of 0.
+None.
 
 ## Rules that must always hold
 1. No interrupt is lost. One that's pushed out of a slot, or arrives while its guest is away, stays pending until the guest takes it or its device withdraws it. The timer withdraws its own only when the guest gives it a setting.
@@ -15,6 +15,8 @@
 9. No setting gains or loses a guest time: its clock plus its lag is never more than the time that its timer has spent periodic, and is less than one period short of it.
 10. A stopped timer never interrupts or wakes its guest, and a one-shot never comes early or twice.
 11. A guest that's behind is offered its ticks at its declared catch-up rate, whatever period it has set, unless that would break rule 5.
+12. A guest that keeps one period, and takes every tick less than that period minus its gap after it's offered, is never owed more than two ticks, whatever its rate. A tick counts as offered from its deadline, however late the host gives the time.
+13. From any tick to any later one, whatever periods are set, the clock gains less than the earlier tick's period plus what the rate allows in that time and one more nanosecond. That nanosecond is the host's, so the rate applies to it too.
 
 ## Other rules
 - A new guest is runnable, with nothing pending or masked, and its first tick elapses one period after its `start`, unless its timer starts stopped.
@@ -25,9 +27,11 @@
 - A guest that halts inside a handler wakes only for something more urgent than that handler.
 - A tick is delivered when the guest acknowledges it, and is owed until then. The minimum gap runs from that moment, whatever settings come between.
 - Under repayment the minimum gap separates every two ticks, late or not, since a guest can't tell a repaid tick from a punctual one.
-- A timer that repays may be declared with a catch-up rate, a whole percentage from 101 to 10,000, which never changes. Its spacing is the latest period times 100, divided by the rate and rounded down.
-- With a rate, a periodic timer's tick is offered once it's owed, and both the spacing and the gap have passed since the guest took its last tick. That's the deadline too, and goes for a punctual tick as well. The first tick waits for neither.
-- A new period gives a new spacing at once, which still runs from the last tick taken. So that setting may raise or lower the line.
+- A timer that repays may be declared with a catch-up rate, a whole percentage from 101 to 10,000, which never changes. Its spacing is the latest period times 100, divided by the rate, and isn't rounded.
+- After a tick, the next spacing begins where that tick's own ended, or one spacing before it was taken, whichever is later. After a guest's very first tick, it begins when that was taken.
+- With a rate, a periodic timer's tick is offered once it's owed, the gap has passed, and the time has reached the spacing's end, rounded down to a nanosecond. The fraction is kept for the next spacing. That's the deadline too, and goes for a punctual tick as well. The first tick waits for neither the gap nor a spacing.
+- The gap wins over a shorter spacing, and nothing is refused for that.
+- A new period changes the spacing's length at once, and leaves its beginning alone. So that setting may raise or lower the line.
 - A guest is refused for the first of these: its timer's line isn't one of its lines, that line isn't level, the gap isn't shorter than the period, the timer has a rate and merges, or the rate is below 101 or above 10,000.
 - A minimum gap that isn't shorter than the period is refused, since the guest's clock could never catch up. That goes for the declared period of a timer that starts stopped too, though nothing else uses that period.
 - Owed ticks have no cap, since dropping any would break rule 4, and repayment needn't catch up.

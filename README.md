@@ -80,10 +80,13 @@ Before you choose `:repay` and a gap, weigh two things:
 | `mask_change`, `halt`, `preemption` | A line is masked or unmasked, it falls asleep, or it's preempted. |
 
 ## Choosing a catch-up rate
-With only a gap, a guest that's behind gets a tick in every gap, so its clock races and its timeouts fire early. To slow that down, give a timer that repays a rate, as in `Timer { line: 0, period: 1000, policy: :repay(250), catch_up_rate: 200 }`. Each tick then waits for a *spacing* after the guest took the last, which is the latest period times 100, divided by the rate and rounded down. `Guest.new` refuses a rate under merging (`rate_with_merging`), and then any `Int` that isn't from 101 to 10,000 (`rate_out_of_range`).
+With only a gap, a guest that's behind gets a tick in every gap, so its clock races and its timeouts fire early. To slow that down, give a timer that repays a rate, as in `Timer { line: 0, period: 1000, policy: :repay(250), catch_up_rate: 200 }`. Each tick then waits for a *spacing*, which is the latest period times 100, divided by the rate. `Guest.new` refuses a rate under merging (`rate_with_merging`), and then any `Int` that isn't from 101 to 10,000 (`rate_out_of_range`).
+
+A spacing begins where the last one ended, so a host that's a little late costs its guest no time. But it never begins more than one spacing before the last tick was taken, so a pause puts the guest at most one tick ahead of its rate. After a guest's very first tick, it begins when that was taken. The tick is offered at the spacing's end, rounded down to a nanosecond, and the fraction is kept for the next.
 
 - **Choose the highest rate that the guest's timeouts can bear.** At 200 its clock runs twice as fast while it's behind, so they fire in half the time, and a minute's pause takes a minute to make up. At 110 they're 9% short, and it takes ten minutes.
-- **A guest with too small a share of the processor won't catch up.** It only takes ticks while it runs, so it needs a share of more than about 100 divided by the rate, which is half at 200.
+- **A guest with too small a share of the processor won't catch up.** It only takes ticks while it runs, so if its slices last many periods, it needs a share of more than about 100 divided by the rate, which is half at 200.
+- **A host that's later than the period minus the gap can still leave its guest ever further behind.** That's counted from a tick's deadline until the guest takes it, so it covers both a late `advance_to` and a wait for a processor. A guest that keeps one period, and always takes its ticks sooner than that, is never owed more than two.
 - **The minimum gap still holds.** If the rate or a short period makes the spacing shorter than the gap, ticks come a gap apart, and the guest catches up more slowly than the rate says. With a gap of 0, only the rate counts.
 
 ## Setting the timer
@@ -127,7 +130,7 @@ fn sleep_until_interrupt(edit guest: Guest) {
 
 - **A one-shot** makes the line pending at its time, or at once if that has come. Taking it leaves the timer stopped. It isn't a tick, so it changes no count, clock or lag, and has nothing to do with the minimum gap or the spacing.
 - **Ticks only elapse while the timer is periodic,** so the guest's clock leaves out the time that it wasn't. Ticks that were owed stay owed, and are offered once it's periodic again.
-- **A new period keeps the guest's time.** The owed ticks and the part of a period that had passed are divided by it again, so the count of ticks elapsed may fall. With a catch-up rate it also gives a new spacing at once, which still runs from the last tick taken.
+- **A new period keeps the guest's time.** The owed ticks and the part of a period that had passed are divided by it again, so the count of ticks elapsed may fall. With a catch-up rate it also changes the spacing's length at once, and leaves its beginning alone.
 - **A setting is refused** with the first of these that applies: `wrong_state`, `no_timer`, `period_out_of_range` (below 1, or 2^62 or more), `period_within_gap` (no longer than the minimum gap) and `time_out_of_range` (below 0, or 2^62 or more).
 - **Only the minimum gap limits how often a guest can ask to be interrupted.** Under merging, or with a gap of 0 and any catch-up rate or none, it can have a deadline every nanosecond, and one-shots can come that fast under any policy. If that would swamp your host, call `advance_to` less often than you're asked to.
 
@@ -147,12 +150,14 @@ These hold for every `Config` and every order of calls. A guest *could take* a l
 
 **Ticks and the clock**
 - A tick elapses for each period that passes while the timer is periodic. Setting a period divides the owed time by the new one, and the other settings freeze that time.
-- While the timer is periodic, its line is pending just when a tick is owed, and both the minimum gap and any spacing have passed since the guest took the last. The first tick waits for neither.
+- While the timer is periodic, its line is pending just when a tick is owed, the minimum gap has passed since the guest took the last, and the time has reached the end of any spacing, rounded down. The first tick waits for neither.
+- A spacing begins where "Choosing a catch-up rate" says, and only taking a tick moves that.
 - Each tick that the guest takes counts as one delivered, and adds the period to its clock. Nothing else does either.
 - Under repayment, ticks delivered plus ticks owed equal ticks elapsed, and no two are delivered closer together than the minimum gap, whatever settings come between.
 - Lag is the owed ticks at the latest period, plus each merged tick at the period under which it was merged.
 - A guest's clock plus its lag is never more than the time that its timer has spent periodic, and falls short of it by less than the latest period.
-- The catch-up rate stays as it was declared. From one tick to the next, the guest's clock runs no faster than that rate, except that each tick may come under a nanosecond early. That adds up if the period is tiny: with a gap of 0 and a rate of 200, a period of 3 ns catches up at 300%, and one of 1 ns all at once.
+- A guest that keeps one period, and takes every tick less than that period minus its gap after it's offered, is never owed more than two ticks, with any rate or none.
+- The catch-up rate stays as it was declared. From any tick to any later one, whatever periods are set, the clock gains less than the earlier tick's period plus what the rate allows in that time and one more nanosecond.
 
 **Settings and deadlines**
 - A setting stays until the guest gives another, or takes its one-shot.
@@ -160,7 +165,7 @@ These hold for every `Config` and every order of calls. A guest *could take* a l
 - Taking a one-shot stops the timer, so it never comes twice. It changes no count, clock or lag, and starts no gap or spacing.
 - A stopped timer's line is never pending, so it never interrupts or wakes its guest, and there's no deadline.
 - As time passes, the timer's line becomes pending at `next_deadline()` and no sooner. While there's no deadline, passing time gives the guest nothing new to take.
-- While a periodic timer owes a tick, any deadline is less than a period after the guest took the last.
+- While a periodic timer owes a tick, any deadline is less than a period after the guest took the last. With a rate and a period of 100 ns or less it may be a whole period, but never more.
 
 **Calls**
 - No call panics on arguments that fit their types, however long the guest has run. Any `Int` fits a line number, a priority limit, a catch-up rate, or the period or time in a setting.
@@ -169,7 +174,7 @@ These hold for every `Config` and every order of calls. A guest *could take* a l
 
 The proofs stop at the package's edge. Times are the ones given to `advance_to`, so the gap only holds on a real clock if the host calls that first, and a guest that woke only runs if the host resumes it. `Guest.new` and `loaded_slots` allocate, and can run out of memory.
 
-**It's proved when a tick is offered, and not that a guest catches up.** The gap and the spacing run from when the guest takes a tick, so any delay is added to them, even for a guest that has the whole processor. If its host only calls `advance_to` every 4 ms, a 1000 Hz guest with a rate, or a gap above 0, gets one tick in four, and falls ever further behind.
+**It's proved when a tick is offered, and that a prompt guest doesn't fall behind. That a guest makes up a pause is only tested,** and depends on its share of the processor and how late its host is.
 
 ## What's only tested
 - The trace, and the exits and their counts, including where the counts stop and that a setting takes exactly one.
@@ -178,7 +183,7 @@ The proofs stop at the package's edge. Times are the ones given to `advance_to`,
 - That there's no deadline while a periodic timer is masked, and the `merged` count in `tick_counts()`.
 - Which `Refusal` or `ConfigError` is given.
 
-Besides the examples, generated steps are run against a plain controller that has no slots or bitmaps (tests/model.tests). A model of the host (tests/host_model.tests) says exactly which trace entries, exits and slots each step should give. tests/timer_numbers.tests gives the timer periods and times of every size, with and without a catch-up rate. slow/importer.sh, which is run by hand, releases a program that imports the package, and test/strict_host.sh one that makes every call under `must not panic`. test/readme.sh runs the examples above under both policies, and checks what they print.
+Besides the examples, generated steps are run against a plain controller that has no slots or bitmaps (tests/model.tests). A model of the host (tests/host_model.tests) says exactly which trace entries, exits and slots each step should give. tests/timer_numbers.tests gives the timer periods and times of every size, with and without a catch-up rate, and tests/late_hosts.tests has hosts that are late. slow/importer.sh, which is run by hand, releases a program that imports the package, and test/strict_host.sh one that makes every call under `must not panic`. test/readme.sh runs the examples above under both policies, and checks what they print.
 
 ## Speed
-bench/main.stet times an interrupt from `raise` to `complete`. With four slots, on one core of a shared x86-64 machine, that takes about 20 ns with up to 1,024 lines, 40 ns with 65,536 and 300 ns with a million. Tracing adds about 6 ns. An exit loads every slot again, so it takes longer when more are in use. Counting missed ticks takes the same time however many there are, and setting a period takes about 10 ns however much is owed. A catch-up rate adds about 2 ns to that, and nothing to a tick.
+bench/main.stet times an interrupt from `raise` to `complete`. With four slots, on one core of a shared x86-64 machine, that takes about 20 ns with up to 1,024 lines, 40 ns with 65,536 and 300 ns with a million. Tracing adds about 6 ns. An exit loads every slot again, so it takes longer when more are in use. Counting missed ticks takes the same time however many there are, and setting a period takes about 10 ns however much is owed. A catch-up rate adds about 3 ns to that, and 2 ns to a tick.

@@ -146,7 +146,7 @@ fn check_steps(config: Config, steps: [Step]) {
 // Few priorities, so that ties are common.
 const priorities: List<u8> = [0, 1, 1, 2, 3, 128, 255]
 
-// Most rates are slow, since with these periods a fast one's spacing is 0.
+// Most rates are slow, since with these periods a fast one's spacing is under a nanosecond.
 fn random_rate(edit rng: random.Rng) -> Int? {
   match rng.below(8) {
     0..=3 => none

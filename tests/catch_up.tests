@@ -25,7 +25,7 @@ test "missed ticks are repaid a spacing apart, and with no rate a gap apart" {
   expect unpaced.next_deadline() == 5000
 }
 
-test "the spacing is rounded down, wakes a guest as it ends, and runs from the tick's taking" {
+test "a spacing wakes a guest as it ends, and the next starts there though the tick is late" {
   var guest = resumed_at(3000, Timer { ..usual, catch_up_rate: 150 })
   expect handle_all(edit guest) == [0]
   expect guest.halt() and guest.next_deadline() == 3666
@@ -34,7 +34,23 @@ test "the spacing is rounded down, wakes a guest as it ends, and runs from the t
   guest.advance_to(3900)
   guest.resume()
   expect handle_all(edit guest) == [0]
-  expect guest.tick_counts().owed == 1 and guest.next_deadline() == 4566
+  expect guest.tick_counts().owed == 1 and guest.next_deadline() == 4333
+}
+
+test "a spacing's end is rounded down, and its fraction is kept for the next" {
+  var guest = resumed_at(6000, Timer { ..usual, catch_up_rate: 150 })
+  expect tick_times(edit guest, until: 8000) == [6000, 6666, 7333, 8000]
+}
+
+test "after a pause a guest gets one tick ahead of its rate, as soon as the gap allows" {
+  (gap, times) = each((250, [10_000, 10_250, 10_500]), (0, [10_000, 10_000, 10_500]))
+  var guest = resumed_at(1000, Timer { ..usual, policy: :repay(gap) })
+  expect handle_all(edit guest) == [0]
+  guest.preempt()
+  guest.advance_to(10_000)
+  guest.resume()
+  expect tick_times(edit guest, until: 10_500) == times
+  expect tick_times(edit guest, until: 11_500) == [11_000, 11_500]
 }
 
 test "a new period gives a new spacing at once" {
@@ -44,6 +60,17 @@ test "a new period gives a new spacing at once" {
   expect guest.tick_counts().owed == 4 and guest.next_deadline() == 3800
   guest.set_timer(:periodic(2000))
   expect guest.tick_counts().owed == 1 and guest.next_deadline() == 4500
+}
+
+test "and leaves the spacing's start alone, while the gap runs from the tick's taking" {
+  var guest = resumed_at(3500)
+  expect handle_all(edit guest) == [0]
+  guest.advance_to(4200)
+  expect handle_all(edit guest) == [0] and guest.next_deadline() == 4500
+  guest.set_timer(:periodic(1500))
+  expect guest.next_deadline() == 4750
+  guest.set_timer(:periodic(400))
+  expect guest.next_deadline() == 4450
 }
 
 test "a longer spacing can lower the line, and a shorter one raise it" {
@@ -72,12 +99,18 @@ test "a one-shot neither waits for a spacing nor starts one" {
   expect guest.next_deadline() == 3500
 }
 
-test "a punctual tick also waits for the spacing after a late one" {
+test "a punctual tick waits only for the gap after a late one" {
   var guest = resumed_at(0)
   expect tick_times(edit guest, until: 2000) == [1000, 2000]
   guest.advance_to(3900)
   expect handle_all(edit guest) == [0]
-  expect guest.tick_counts().owed == 0 and guest.next_deadline() == 4400
+  expect guest.tick_counts().owed == 0 and guest.next_deadline() == 4150
+}
+
+test "but for the spacing too, if the late one was the guest's first" {
+  var guest = resumed_at(1900)
+  expect handle_all(edit guest) == [0]
+  expect guest.tick_counts().owed == 0 and guest.next_deadline() == 2400
 }
 
 test "the fastest rate and the slowest" {
@@ -113,6 +146,8 @@ test "and when the guest's period does, until it sets a longer one" {
   guest.set_timer(:periodic(400))
   expect tick_times(edit guest, until: 4000) == [3750, 4000]
   guest.set_timer(:periodic(502))
+  expect guest.next_deadline() == 4250  // The spacing started at 3900.
+  guest.set_timer(:periodic(702))
   expect guest.next_deadline() == 4251
 }
 
@@ -121,7 +156,7 @@ test "a timer that starts stopped keeps its rate, and spaces ticks by the period
   guest.set_timer(:periodic(1000))
   expect tick_times(edit guest, until: 4000) == [4000]
   guest.advance_to(7000)
-  expect tick_times(edit guest, until: 7500) == [7000, 7500]
+  expect tick_times(edit guest, until: 7500) == [7000, 7250, 7500]
 }
 
 test "a 100 Hz guest makes up a minute's pause in a minute at 200%" {
@@ -142,4 +177,12 @@ test "and so does the shortest" {
   var guest = resumed_at(1000, Timer { ..usual, period: 1, policy: :repay(0) })
   times = tick_times(edit guest, until: 1003)
   expect guest.clock_lag() == 995 and times == [1000, 1000, 1001, 1001, 1002, 1002, 1003, 1003]
+}
+
+test "kept fractions can make a guest wait a whole period of 100, but not one of 101" {
+  period = each(100, 101)
+  var guest =
+    resumed_at(1_000_000, Timer { line: 0, period, policy: :repay(0), catch_up_rate: 101 })
+  times = tick_times(edit guest, until: 1_100_000)
+  expect List.filled_by(times.size - 1, n => times[n + 1] - times[n]).max() == 100
 }

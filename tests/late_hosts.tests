@@ -69,3 +69,13 @@ test "a guest that's less than its period minus its gap late is never owed three
     expect guest.tick_counts().owed <= 1  // The tick that it just took was owed too.
   }
 }
+
+test "a host that's later than that can leave its guest ever further behind" {
+  var guest = guest_with(period: 1000, gap: 0, catch_up_rate: 200)
+  for now in 4000..=1_000_000 by 4000 {
+    guest.advance_to(now)
+    expect handle_all(edit guest).size == if now == 4000 { 1 } else { 2 }
+  }
+
+  expect guest.clock() == 499_000 and guest.clock_lag() == 501_000
+}

@@ -29,6 +29,7 @@ pub data Model {
   ticks: TickCounts = TickCounts {},
   clock: Int = 0,
   last_tick: Int? = none,
+  spacing_start: Int? = none,  // It's multiplied by the rate, so that it keeps its fraction.
   setting: TimerSetting?,
   period: Int,    // The latest.
   part: Int = 0,  // How much of a period has passed.
@@ -57,8 +58,8 @@ pub fn Model.is_pending(self, line: Int) -> Bool {
   if @setting == :stopped { return false }
   if @setting is some(:one_shot(time)) { return @now >= time }
   if timer.policy is :repay(gap) and @last_tick is some(last) and @now - last < gap { return false }
-  if timer.catch_up_rate is some(rate) and @last_tick is some(last) {
-    if @now - last < @period * 100 / rate { return false }
+  if timer.catch_up_rate is some(rate) and @spacing_start is some(start) {
+    if @now < (start + @period * 100) / rate { return false }
   }
 
   @ticks.owed > 0
@@ -92,6 +93,12 @@ pub fn Model.acknowledge(edit self) -> Int? {
     @ticks.delivered += 1
     @clock += @period
     @last_tick = @now
+    if @config.timer?.catch_up_rate is some(rate) {
+      @spacing_start = match @spacing_start {
+        some(start) => max(start + @period * 100, @now * rate - @period * 100)
+        none => @now * rate
+      }
+    }
   }
 
   line
