@@ -66,7 +66,7 @@ A `Guest` has one processor, and is running, runnable or asleep. Keep one for ea
 Priorities run from 0, the most urgent, to 255, and are fixed when the guest is made. A tie goes to the lower line, and only a more urgent priority interrupts a handler. The timer's policy is `:merge`, which delivers missed ticks as one and so never makes up the lag, or `:repay(min_gap)`, which delivers them all.
 
 Before you choose `:repay` and a gap, weigh two things:
-- **Owed ticks have no cap.** A guest that's away for an hour, or masks its timer for that long, is owed the whole hour. If the gap is 0, or its handler takes as long as the gap, every less urgent line waits until all of that is repaid.
+- **Owed ticks have no cap.** A guest that's away for an hour, or masks its timer for that long, is owed the whole hour. If its handler takes as long as both the gap and any catch-up rate's spacing (see below), every less urgent line waits until all of that is repaid. With a gap of 0 and no rate, that's always so. With a gap of 0 and a rate of 200, a line waits for only one or two short handlers.
 - **Repayment needn't catch up.** A guest gets at most one tick in each gap while it runs, so its lag keeps growing if its share of the processor is well below the gap divided by the period.
 
 | Exit | When a running guest takes it |
@@ -132,7 +132,7 @@ fn sleep_until_interrupt(edit guest: Guest) {
 - **Ticks only elapse while the timer is periodic,** so the guest's clock leaves out the time that it wasn't. Ticks that were owed stay owed, and are offered once it's periodic again.
 - **A new period keeps the guest's time.** The owed ticks and the part of a period that had passed are divided by it again, so the count of ticks elapsed may fall. With a catch-up rate it also changes the spacing's length at once, and leaves its beginning alone.
 - **A setting is refused** with the first of these that applies: `wrong_state`, `no_timer`, `period_out_of_range` (below 1, or 2^62 or more), `period_within_gap` (no longer than the minimum gap) and `time_out_of_range` (below 0, or 2^62 or more).
-- **Only the minimum gap limits how often a guest can ask to be interrupted.** Under merging, or with a gap of 0 and any catch-up rate or none, it can have a deadline every nanosecond, and one-shots can come that fast under any policy. If that would swamp your host, call `advance_to` less often than you're asked to.
+- **Only the minimum gap limits how often a guest can ask to be interrupted.** Under merging, or with a gap of 0 and any catch-up rate or none, it can have a deadline every nanosecond, and one-shots can come that fast under any policy. If that would swamp your host, you can call `advance_to` less often than you're asked to, **but that can leave the guest ever further behind.** Each call repays at most one tick if there's a gap, and two if there's only a rate, unless its spacing is under a nanosecond. Given the time every 4 ms, a 1000 Hz guest is 7.5 s behind after 10 s with a gap of 250 µs, and 5 s behind with a gap of 0 and a rate of 200. Under merging, the ticks that it misses are lost for good. Only repayment with a gap of 0 and no rate keeps up however seldom you call.
 
 ## What's proved
 These hold for every `Config` and every order of calls. A guest *could take* a line that's pending, isn't masked, and is more urgent than its limit and than every handler that it's in.

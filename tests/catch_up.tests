@@ -1,6 +1,6 @@
 // Timers that are declared with a catch-up rate.
 import virq { Config, Guest, Line, Nanos, TickCounts, Timer }
-import ./helpers { handle_all, read_trace, tick_times }
+import ./helpers { handle_all, read_trace, started, tick_times }
 
 const usual = Timer { line: 0, period: 1000, policy: :repay(250), catch_up_rate: 200 }
 
@@ -185,4 +185,42 @@ test "kept fractions can make a guest wait a whole period of 100, but not one of
     resumed_at(1_000_000, Timer { line: 0, period, policy: :repay(0), catch_up_rate: 101 })
   times = tick_times(edit guest, until: 1_100_000)
   expect List.filled_by(times.size - 1, n => times[n + 1] - times[n]).max() == 100
+}
+
+// Counts the timer's handlers that a less urgent line waits for, after a pause of 100 ticks.
+fn handlers_before_device(
+  gap: Nanos,
+  catch_up_rate: Int?,
+  handler_time: Nanos,
+  pause_at: Nanos,
+) -> Int {
+  var guest = started(Config {
+    lines: [Line { priority: 0, trigger: :level }, Line { priority: 8 }],
+    timer: Timer { ..usual, policy: :repay(gap), catch_up_rate },
+  })
+
+  ticks_before = tick_times(edit guest, until: pause_at).size
+  guest.preempt()
+  guest.advance_to(pause_at + 100_000)
+  guest.raise(1)
+  guest.resume()
+  while guest.acknowledge() == 0 {
+    guest.advance_to(guest.now + handler_time)
+    _ = guest.complete()
+  }
+
+  expect guest.is_active(1)
+  guest.tick_counts().delivered - ticks_before
+}
+
+// A wait of 100 or more is for the whole repayment, with the ticks that elapse during it.
+test handlers_before_device {
+  0, none, 1, 0     => 100
+  0, 200, 10, 0     => 1
+  0, 200, 10, 5000  => 2
+  0, 200, 499, 0    => 1
+  0, 200, 500, 0    => 199
+  250, none, 249, 0 => 1
+  250, none, 250, 0 => 133
+  250, 200, 250, 0  => 1
 }

@@ -79,3 +79,20 @@ test "a host that's later than that can leave its guest ever further behind" {
 
   expect guest.clock() == 499_000 and guest.clock_lag() == 501_000
 }
+
+test "a 1000 Hz guest that's given the time every 4 ms keeps up only with no gap and no rate" {
+  (gap, rate, lag) = each(
+    (0, none, 0),
+    (0, some(200), 5001 * millisecond),
+    (250 * microsecond, none, 7500 * millisecond),
+    (250 * microsecond, some(200), 7500 * millisecond),
+  )
+
+  var guest = guest_with(millisecond, gap, rate)
+  for now in 0..=10 * second by 4 * millisecond {
+    guest.advance_to(now)
+    _ = handle_all(edit guest)
+  }
+
+  expect guest.clock_lag() == lag
+}
