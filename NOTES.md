@@ -12,7 +12,7 @@ None.
 6. A line that's still asserted when its handler ends interrupts the guest again.
 7. No line number, priority limit, period or time that a guest gives can stop its host, and neither can running for any length of time.
 8. A call that's refused changes nothing.
-9. No setting gains or loses a guest time: its clock plus its lag is never more than the time that its timer has spent periodic, and is less than one period short of it.
+9. Whatever settings a guest gives, its clock plus its lag is never more than the time that its timer has spent periodic, and is less than one period short of it.
 10. A stopped timer never interrupts or wakes its guest, and a one-shot never comes early or twice.
 11. A guest that's behind is offered its ticks at its declared catch-up rate, whatever period it has set, unless that would break rule 5.
 12. A guest that keeps one period, and takes every tick less than that period minus its gap after it's offered, is never owed more than two ticks, whatever its rate. A tick counts as offered from its deadline, however late the host gives the time.

@@ -130,7 +130,8 @@ fn sleep_until_interrupt(edit guest: Guest) {
 
 - **A one-shot** makes the line pending at its time, or at once if that has come. Taking it leaves the timer stopped. It isn't a tick, so it changes no count, clock or lag, and has nothing to do with the minimum gap or the spacing.
 - **Ticks only elapse while the timer is periodic,** so the guest's clock leaves out the time that it wasn't. Ticks that were owed stay owed, and are offered once it's periodic again.
-- **A new period keeps the guest's time.** The owed ticks and the part of a period that had passed are divided by it again, so the count of ticks elapsed may fall. With a catch-up rate it also changes the spacing's length at once, and leaves its beginning alone.
+- **Under repayment, a new period keeps the guest's time.** The owed ticks and the part of a period that had passed are divided by it again, so the count of ticks elapsed may fall. With a catch-up rate it also changes the spacing's length at once, and leaves its beginning alone.
+- **Under merging, a shorter period can put the guest's clock behind for good.** That time is divided in the same way, but all the ticks that it makes are delivered as one. A 100 Hz guest that sets 1000 Hz after 9 ms gets one tick and a lasting lag of 8 ms, though it was never away.
 - **A setting is refused** with the first of these that applies: `wrong_state`, `no_timer`, `period_out_of_range` (below 1, or 2^62 or more), `period_within_gap` (no longer than the minimum gap) and `time_out_of_range` (below 0, or 2^62 or more).
 - **Only the minimum gap limits how often a guest can ask to be interrupted.** Under merging, or with a gap of 0 and any catch-up rate or none, it can have a deadline every nanosecond, and one-shots can come that fast under any policy. If that would swamp your host, you can call `advance_to` less often than you're asked to, **but that can leave the guest ever further behind.** Each call repays at most one tick if there's a gap, and two if there's only a rate, unless its spacing is under a nanosecond. Given the time every 4 ms, a 1000 Hz guest is 7.5 s behind after 10 s with a gap of 250 µs, and 5 s behind with a gap of 0 and a rate of 200. Under merging, the ticks that it misses are lost for good. Only repayment with a gap of 0 and no rate keeps up however seldom you call.
 

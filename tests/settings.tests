@@ -1,6 +1,6 @@
 // What a guest can do to its own timer.
 import virq { Config, Guest, Line, Nanos, TickCounts, TickPolicy, Timer }
-import ./helpers { handle_all, read_trace, started }
+import ./helpers { handle_all, read_trace, started, tick_times }
 
 fn config_for(policy: TickPolicy = :repay(250)) -> Config {
   Config {
@@ -47,6 +47,17 @@ test "under merging, a new period leaves one tick owed and merges the rest" {
   expect guest.clock_lag() == 3200
   expect handle_all(edit guest) == [0]
   expect guest.clock() == 400 and guest.clock_lag() == 2800 and guest.next_deadline() == 3600
+}
+
+test "so a shorter period puts a merging guest's clock behind for good, though it was never away" {
+  millisecond = 1_000_000
+  timer = Timer { line: 0, period: 10 * millisecond, policy: :merge }
+  var guest = started(Config { ..config_for(), timer })
+  guest.advance_to(9 * millisecond)
+  guest.set_timer(:periodic(millisecond))
+  expect handle_all(edit guest) == [0] and guest.clock_lag() == 8 * millisecond
+  _ = tick_times(edit guest, until: 100 * millisecond)
+  expect guest.clock() == 92 * millisecond and guest.clock_lag() == 8 * millisecond
 }
 
 test "a new period can withdraw the pending tick, or offer one at once" {
