@@ -175,7 +175,7 @@ These hold for every `Config` and every order of calls. A guest *could take* a l
 
 The proofs stop at the package's edge. Times are the ones given to `advance_to`, so the gap only holds on a real clock if the host calls that first, and a guest that woke only runs if the host resumes it. `Guest.new` and `loaded_slots` allocate, and can run out of memory.
 
-**It's proved when a tick is offered, and that a prompt guest doesn't fall behind. That a guest makes up a pause is only tested,** and depends on its share of the processor and how late its host is.
+**It's proved when a tick is offered, and not that a guest makes up a pause.** That's only tested, and depends on its share of the processor and how late its host is. The limit of two owed ticks is only for a guest that has never been later than it allows.
 
 ## What's only tested
 - The trace, and the exits and their counts, including where the counts stop and that a setting takes exactly one.
