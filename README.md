@@ -184,7 +184,7 @@ The proofs stop at the package's edge. Times are the ones given to `advance_to`,
 - That there's no deadline while a periodic timer is masked, and the `merged` count in `tick_counts()`.
 - Which `Refusal` or `ConfigError` is given.
 
-Besides the examples, generated steps are run against a plain controller that has no slots or bitmaps (tests/model.tests). A model of the host (tests/host_model.tests) says exactly which trace entries, exits and slots each step should give. tests/timer_numbers.tests gives the timer periods and times of every size, with and without a catch-up rate, and tests/late_hosts.tests has hosts that are late. slow/importer.sh, which is run by hand, releases a program that imports the package, and test/strict_host.sh one that makes every call under `must not panic`. test/readme.sh runs the examples above under both policies, and checks what they print.
+Besides the examples, generated steps are run against a plain controller that has no slots or bitmaps (tests/model.tests). A model of the host (tests/host_model.tests) says exactly which trace entries, exits and slots each step should give. tests/timer_numbers.tests gives the timer periods and times of every size, with and without a catch-up rate, and tests/late_hosts.tests has hosts that are late. slow/importer.sh releases a program that imports the package, and slow/strict_host.sh one that makes every call under `must not panic`. Those two are run by hand. test/readme.sh runs the examples above under both policies, and checks what they print.
 
 ## Speed
 bench/main.stet times an interrupt from `raise` to `complete`. With four slots, on one core of a shared x86-64 machine, that takes about 20 ns with up to 1,024 lines, 40 ns with 65,536 and 300 ns with a million. Tracing adds about 6 ns. An exit loads every slot again, so it takes longer when more are in use. Counting missed ticks takes the same time however many there are, and setting a period takes about 10 ns however much is owed. A catch-up rate adds about 3 ns to that, and 2 ns to a tick.

@@ -1,6 +1,7 @@
 #!/bin/sh
 # A host that says `must not panic` can be released, whether it makes one of the package's calls or
 # all of them. The package's own proofs don't show that, since a host's release proves it again.
+# It takes over a minute, so the gate doesn't run it. Run it from the project's top.
 set -e
 package=$PWD
 program=$(mktemp -d)
