@@ -1,32 +1,21 @@
 // Timers that are declared with a catch-up rate.
 import virq { Config, Guest, Line, Nanos, TickCounts, Timer }
-import ./helpers { handle_all, read_trace, started, tick_times }
-
-const usual = Timer { line: 0, period: 1000, policy: :repay(250), catch_up_rate: 200 }
-
-fn config_for(timer: Timer) -> Config {
-  Config { lines: [Line { priority: 0, trigger: :level }], timer, trace_capacity: 16 }
-}
-
-fn resumed_at(now: Nanos, timer: Timer = usual) -> Guest {
-  var guest = Guest.new(config_for(timer))
-  guest.advance_to(now)
-  guest.resume()
-  guest
+import ./helpers {
+  config_for, handle_all, paced, pause, read_trace, repaying, resumed_at, tick_times,
 }
 
 test "missed ticks are repaid a spacing apart, and with no rate a gap apart" {
-  var guest = resumed_at(3500)
+  var guest = resumed_at(3500, paced)
   expect tick_times(edit guest, until: 6000) == [3500, 4000, 4500, 5000, 5500, 6000]
   expect guest.clock() == 6000 and guest.clock_lag() == 0 and guest.next_deadline() == 7000
 
-  var unpaced = resumed_at(3500, Timer { ..usual, catch_up_rate: none })
+  var unpaced = resumed_at(3500, repaying)
   expect tick_times(edit unpaced, until: 4250) == [3500, 3750, 4000, 4250]
   expect unpaced.next_deadline() == 5000
 }
 
 test "a spacing wakes a guest as it ends, and the next starts there though the tick is late" {
-  var guest = resumed_at(3000, Timer { ..usual, catch_up_rate: 150 })
+  var guest = resumed_at(3000, Timer { ..paced, catch_up_rate: 150 })
   expect handle_all(edit guest) == [0]
   expect guest.halt() and guest.next_deadline() == 3666
   expect guest.advance_to(3665) == :held and guest.state == :asleep
@@ -38,23 +27,21 @@ test "a spacing wakes a guest as it ends, and the next starts there though the t
 }
 
 test "a spacing's end is rounded down, and its fraction is kept for the next" {
-  var guest = resumed_at(6000, Timer { ..usual, catch_up_rate: 150 })
+  var guest = resumed_at(6000, Timer { ..paced, catch_up_rate: 150 })
   expect tick_times(edit guest, until: 8000) == [6000, 6666, 7333, 8000]
 }
 
 test "after a pause a guest gets one tick ahead of its rate, as soon as the gap allows" {
   (gap, times) = each((250, [10_000, 10_250, 10_500]), (0, [10_000, 10_000, 10_500]))
-  var guest = resumed_at(1000, Timer { ..usual, policy: :repay(gap) })
+  var guest = resumed_at(1000, Timer { ..paced, policy: :repay(gap) })
   expect handle_all(edit guest) == [0]
-  guest.preempt()
-  guest.advance_to(10_000)
-  guest.resume()
+  pause(edit guest, until: 10_000)
   expect tick_times(edit guest, until: 10_500) == times
   expect tick_times(edit guest, until: 11_500) == [11_000, 11_500]
 }
 
 test "a new period gives a new spacing at once" {
-  var guest = resumed_at(3500)
+  var guest = resumed_at(3500, paced)
   expect handle_all(edit guest) == [0]
   guest.set_timer(:periodic(600))
   expect guest.tick_counts().owed == 4 and guest.next_deadline() == 3800
@@ -63,7 +50,7 @@ test "a new period gives a new spacing at once" {
 }
 
 test "and leaves the spacing's start alone, while the gap runs from the tick's taking" {
-  var guest = resumed_at(3500)
+  var guest = resumed_at(3500, paced)
   expect handle_all(edit guest) == [0]
   guest.advance_to(4200)
   expect handle_all(edit guest) == [0] and guest.next_deadline() == 4500
@@ -74,7 +61,7 @@ test "and leaves the spacing's start alone, while the gap runs from the tick's t
 }
 
 test "a longer spacing can lower the line, and a shorter one raise it" {
-  var guest = resumed_at(3500)
+  var guest = resumed_at(3500, paced)
   expect handle_all(edit guest) == [0]
   guest.advance_to(4000)
   expect guest.is_pending(0)
@@ -90,7 +77,7 @@ test "a longer spacing can lower the line, and a shorter one raise it" {
 }
 
 test "a one-shot neither waits for a spacing nor starts one" {
-  var guest = resumed_at(3000)
+  var guest = resumed_at(3000, paced)
   expect handle_all(edit guest) == [0]
   guest.advance_to(3100)
   guest.set_timer(:one_shot(3200))
@@ -100,7 +87,7 @@ test "a one-shot neither waits for a spacing nor starts one" {
 }
 
 test "a punctual tick waits only for the gap after a late one" {
-  var guest = resumed_at(0)
+  var guest = resumed_at(0, paced)
   expect tick_times(edit guest, until: 2000) == [1000, 2000]
   guest.advance_to(3900)
   expect handle_all(edit guest) == [0]
@@ -108,40 +95,40 @@ test "a punctual tick waits only for the gap after a late one" {
 }
 
 test "but for the spacing too, if the late one was the guest's first" {
-  var guest = resumed_at(1900)
+  var guest = resumed_at(1900, paced)
   expect handle_all(edit guest) == [0]
   expect guest.tick_counts().owed == 0 and guest.next_deadline() == 2400
 }
 
 test "the fastest rate and the slowest" {
-  var fast = resumed_at(3000, Timer { ..usual, policy: :repay(0), catch_up_rate: 10_000 })
+  var fast = resumed_at(3000, Timer { ..paced, policy: :repay(0), catch_up_rate: 10_000 })
   expect tick_times(edit fast, until: 3020) == [3000, 3010, 3020] and fast.next_deadline() == 4000
 
-  var slow = resumed_at(3000, Timer { ..usual, catch_up_rate: 101 })
+  var slow = resumed_at(3000, Timer { ..paced, catch_up_rate: 101 })
   expect handle_all(edit slow) == [0] and slow.next_deadline() == 3990
 }
 
 test "a rate is refused for merging and then for its range, after the other reasons" {
   for rate in [100, 0, -1, 10_001, Int.max_value(), Int.min_value()] {
-    expect Guest.new(config_for(Timer { ..usual, catch_up_rate: rate })) fails :rate_out_of_range
+    expect Guest.new(config_for(Timer { ..paced, catch_up_rate: rate })) fails :rate_out_of_range
   }
 
-  merging = Timer { ..usual, policy: :merge, catch_up_rate: each(200, 0) }
+  merging = Timer { ..paced, policy: :merge, catch_up_rate: each(200, 0) }
   expect Guest.new(config_for(merging)) fails :rate_with_merging
 
-  bad = Timer { ..usual, catch_up_rate: 0 }
+  bad = Timer { ..paced, catch_up_rate: 0 }
   expect Guest.new(Config { lines: [], timer: bad }) fails :no_timer_line
   expect Guest.new(Config { lines: [Line { priority: 0 }], timer: bad }) fails :timer_line_not_level
   expect Guest.new(config_for(Timer { ..bad, policy: :repay(1000) })) fails :gap_too_long
 }
 
 test "the minimum gap still holds when the rate makes the spacing shorter" {
-  var guest = resumed_at(3000, Timer { ..usual, catch_up_rate: 10_000 })
+  var guest = resumed_at(3000, Timer { ..paced, catch_up_rate: 10_000 })
   expect tick_times(edit guest, until: 4000) == [3000, 3250, 3500, 4000]
 }
 
 test "and when the guest's period does, until it sets a longer one" {
-  var guest = resumed_at(3500)
+  var guest = resumed_at(3500, paced)
   expect handle_all(edit guest) == [0]
   guest.set_timer(:periodic(400))
   expect tick_times(edit guest, until: 4000) == [3750, 4000]
@@ -152,7 +139,7 @@ test "and when the guest's period does, until it sets a longer one" {
 }
 
 test "a timer that starts stopped keeps its rate, and spaces ticks by the period that it's given" {
-  var guest = resumed_at(3000, Timer { ..usual, period: 1_000_000, starts_stopped: true })
+  var guest = resumed_at(3000, Timer { ..paced, period: 1_000_000, starts_stopped: true })
   guest.set_timer(:periodic(1000))
   expect tick_times(edit guest, until: 4000) == [4000]
   guest.advance_to(7000)
@@ -161,7 +148,7 @@ test "a timer that starts stopped keeps its rate, and spaces ticks by the period
 
 test "a 100 Hz guest makes up a minute's pause in a minute at 200%" {
   second = 1_000_000_000
-  var guest = resumed_at(60 * second, Timer { ..usual, period: second / 100 })
+  var guest = resumed_at(60 * second, Timer { ..paced, period: second / 100 })
   expect tick_times(edit guest, until: 90 * second).size == 6001
   expect guest.tick_counts() == TickCounts { elapsed: 9000, delivered: 6001, owed: 2999 }
   _ = tick_times(edit guest, until: 120 * second)
@@ -169,12 +156,12 @@ test "a 100 Hz guest makes up a minute's pause in a minute at 200%" {
 }
 
 test "a very short period keeps to the rate" {
-  var guest = resumed_at(30, Timer { ..usual, period: 3, policy: :repay(0) })
+  var guest = resumed_at(30, Timer { ..paced, period: 3, policy: :repay(0) })
   expect tick_times(edit guest, until: 39) == [30, 31, 33, 34, 36, 37, 39]
 }
 
 test "and so does the shortest" {
-  var guest = resumed_at(1000, Timer { ..usual, period: 1, policy: :repay(0) })
+  var guest = resumed_at(1000, Timer { ..paced, period: 1, policy: :repay(0) })
   times = tick_times(edit guest, until: 1003)
   expect guest.clock_lag() == 995 and times == [1000, 1000, 1001, 1001, 1002, 1002, 1003, 1003]
 }
@@ -194,11 +181,8 @@ fn handlers_before_device(
   handler_time: Nanos,
   pause_at: Nanos,
 ) -> Int {
-  var guest = started(Config {
-    lines: [Line { priority: 0, trigger: :level }, Line { priority: 8 }],
-    timer: Timer { ..usual, policy: :repay(gap), catch_up_rate },
-  })
-
+  lines: List<Line> = [Line { priority: 0, trigger: :level }, Line { priority: 8 }]
+  var guest = resumed_at(0, Timer { ..repaying, policy: :repay(gap), catch_up_rate }, lines)
   ticks_before = tick_times(edit guest, until: pause_at).size
   guest.preempt()
   guest.advance_to(pause_at + 100_000)

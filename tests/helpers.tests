@@ -1,4 +1,32 @@
-import virq { Config, Guest, Line, Nanos, Priority, SlotCount, TraceEntry }
+// What the tests share.
+import virq { Config, Guest, Line, Nanos, Priority, SlotCount, Timer, TraceEntry }
+
+// Most tests of the timer use one of these, or change a field of one.
+pub const repaying = Timer { line: 0, period: 1000, policy: :repay(250) }
+pub const paced = Timer { ..repaying, catch_up_rate: 200 }
+pub const gapless = Timer { ..repaying, policy: :repay(0) }
+pub const merging = Timer { ..repaying, policy: :merge }
+
+const one_level_line: List<Line> = [Line { priority: 0, trigger: :level }]
+
+pub fn config_for(timer: Timer, lines: [Line] = one_level_line) -> Config {
+  Config { lines, timer, trace_capacity: 16 }
+}
+
+// A guest that started at 0, and has just got the processor for the first time.
+pub fn resumed_at(now: Nanos, timer: Timer, lines: [Line] = one_level_line) -> Guest {
+  var guest = Guest.new(config_for(timer, lines))
+  guest.advance_to(now)
+  guest.resume()
+  guest
+}
+
+// Takes the processor away from a running guest, and gives it back later.
+pub fn pause(edit guest: Guest, until: Nanos) {
+  guest.preempt()
+  guest.advance_to(until)
+  guest.resume()
+}
 
 pub fn edge_lines(priorities: [Priority]) -> List<Line> {
   priorities.map(priority => Line { priority })

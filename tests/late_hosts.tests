@@ -1,18 +1,11 @@
 // Guests whose hosts give them the time, or a processor, later than their deadlines.
 import random
-import virq { Config, Guest, Line, Nanos, Timer }
-import ./helpers { handle_all, started }
+import virq { Guest, Nanos, Timer }
+import ./helpers { gapless, handle_all, resumed_at }
 
 const microsecond = 1000
 const millisecond = 1_000_000
 const second = 1_000_000_000
-
-fn guest_with(period: Nanos, gap: Nanos, catch_up_rate: Int?) -> Guest {
-  started(Config {
-    lines: [Line { priority: 0, trigger: :level }],
-    timer: Timer { line: 0, period, policy: :repay(gap), catch_up_rate },
-  })
-}
 
 // Takes the next tick this long after it's offered. One that's pending was offered just now.
 fn take_late(edit guest: Guest, delay: Nanos) {
@@ -23,7 +16,7 @@ fn take_late(edit guest: Guest, delay: Nanos) {
 
 test "a guest that takes each tick a little late has no lag" {
   (rate, delay) = each((200, 600), (101, 50))
-  var guest = guest_with(period: 1000, gap: 0, catch_up_rate: rate)
+  var guest = resumed_at(0, Timer { ..gapless, catch_up_rate: rate })
   for _ in 0..1000 { take_late(edit guest, delay) }
   expect guest.now == 1_000_000 + delay
   expect guest.clock_lag() == 0 and guest.next_deadline() == 1_001_000
@@ -31,13 +24,13 @@ test "a guest that takes each tick a little late has no lag" {
 
 test "nor has a 1000 Hz guest, after ten seconds of that" {
   (rate, delay) = each((200, 600 * microsecond), (101, 50 * microsecond))
-  var guest = guest_with(period: millisecond, gap: 0, catch_up_rate: rate)
+  var guest = resumed_at(0, Timer { ..gapless, period: millisecond, catch_up_rate: rate })
   while guest.now < 10 * second { take_late(edit guest, delay) }
   expect guest.clock() == 10 * second and guest.clock_lag() == 0
 }
 
 test "a guest that's given the time every millisecond makes up a pause at 110%" {
-  var guest = guest_with(period: 10 * millisecond, gap: 0, catch_up_rate: 110)
+  var guest = resumed_at(0, Timer { ..gapless, period: 10 * millisecond, catch_up_rate: 110 })
   for now in second..=12 * second by millisecond {
     guest.advance_to(now)
     _ = handle_all(edit guest)
@@ -62,7 +55,8 @@ test "a guest that's less than its period minus its gap late is never owed three
   var rng = random.new(seed)
   period = 1 + rng.below(1 << (1 + rng.below(50)))
   gap = if rng.below(2) == 0 { 0 } else { rng.below(period) }
-  var guest = guest_with(period, gap, random_rate(edit rng))
+  catch_up_rate = random_rate(edit rng)
+  var guest = resumed_at(0, Timer { line: 0, period, policy: :repay(gap), catch_up_rate })
   longest = period - gap - 1
   for _ in 0..300 {
     take_late(edit guest, if rng.below(2) == 0 { longest } else { rng.below(longest + 1) })
@@ -71,7 +65,7 @@ test "a guest that's less than its period minus its gap late is never owed three
 }
 
 test "a host that's later than that can leave its guest ever further behind" {
-  var guest = guest_with(period: 1000, gap: 0, catch_up_rate: 200)
+  var guest = resumed_at(0, Timer { ..gapless, catch_up_rate: 200 })
   for now in 4000..=1_000_000 by 4000 {
     guest.advance_to(now)
     expect handle_all(edit guest).size == if now == 4000 { 1 } else { 2 }
@@ -81,14 +75,15 @@ test "a host that's later than that can leave its guest ever further behind" {
 }
 
 test "a 1000 Hz guest that's given the time every 4 ms keeps up only with no gap and no rate" {
-  (gap, rate, lag) = each(
+  (gap, catch_up_rate, lag) = each(
     (0, none, 0),
     (0, some(200), 5001 * millisecond),
     (250 * microsecond, none, 7500 * millisecond),
     (250 * microsecond, some(200), 7500 * millisecond),
   )
 
-  var guest = guest_with(millisecond, gap, rate)
+  var guest =
+    resumed_at(0, Timer { line: 0, period: millisecond, policy: :repay(gap), catch_up_rate })
   for now in 0..=10 * second by 4 * millisecond {
     guest.advance_to(now)
     _ = handle_all(edit guest)

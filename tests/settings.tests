@@ -1,24 +1,11 @@
 // What a guest can do to its own timer.
-import virq { Config, Guest, Line, Nanos, TickCounts, TickPolicy, Timer }
-import ./helpers { handle_all, read_trace, started, tick_times }
-
-fn config_for(policy: TickPolicy = :repay(250)) -> Config {
-  Config {
-    lines: [Line { priority: 0, trigger: :level }],
-    timer: Timer { line: 0, period: 1000, policy },
-    trace_capacity: 16,
-  }
-}
-
-fn resumed_at(now: Nanos, config: Config = config_for()) -> Guest {
-  var guest = Guest.new(config)
-  guest.advance_to(now)
-  guest.resume()
-  guest
+import virq { Config, Guest, TickCounts, Timer }
+import ./helpers {
+  config_for, handle_all, merging, read_trace, repaying, resumed_at, started, tick_times,
 }
 
 test "a longer period turns the owed ticks into fewer" {
-  var guest = resumed_at(3500)
+  var guest = resumed_at(3500, repaying)
   expect guest.tick_counts().owed == 3 and guest.timer_setting() == :periodic(1000)
   guest.set_timer(:periodic(2000))
   expect guest.timer_setting() == :periodic(2000)
@@ -28,7 +15,7 @@ test "a longer period turns the owed ticks into fewer" {
 }
 
 test "a shorter period turns them into more, which still wait for the gap" {
-  var guest = resumed_at(3500)
+  var guest = resumed_at(3500, repaying)
   expect handle_all(edit guest) == [0]
   exits = guest.total_exits()
   for times in 1..=2 {
@@ -41,7 +28,7 @@ test "a shorter period turns them into more, which still wait for the gap" {
 }
 
 test "under merging, a new period leaves one tick owed and merges the rest" {
-  var guest = resumed_at(3500, config_for(:merge))
+  var guest = resumed_at(3500, merging)
   guest.set_timer(:periodic(400))
   expect guest.tick_counts() == TickCounts { elapsed: 5, owed: 1, merged: 4 }
   expect guest.clock_lag() == 3200
@@ -51,8 +38,7 @@ test "under merging, a new period leaves one tick owed and merges the rest" {
 
 test "so a shorter period puts a merging guest's clock behind for good, though it was never away" {
   millisecond = 1_000_000
-  timer = Timer { line: 0, period: 10 * millisecond, policy: :merge }
-  var guest = started(Config { ..config_for(), timer })
+  var guest = resumed_at(0, Timer { ..merging, period: 10 * millisecond })
   guest.advance_to(9 * millisecond)
   guest.set_timer(:periodic(millisecond))
   expect handle_all(edit guest) == [0] and guest.clock_lag() == 8 * millisecond
@@ -61,7 +47,7 @@ test "so a shorter period puts a merging guest's clock behind for good, though i
 }
 
 test "a new period can withdraw the pending tick, or offer one at once" {
-  var guest = resumed_at(1500, config_for(each(:merge, :repay(250))))
+  var guest = resumed_at(1500, each(merging, repaying))
   _ = read_trace(edit guest)
   guest.set_timer(:periodic(2000))
   expect guest.loaded_slots() == [] and guest.next_deadline() == 2000
@@ -78,8 +64,7 @@ test "a new period can withdraw the pending tick, or offer one at once" {
 }
 
 test "a timer that starts stopped does nothing until it's given a period" {
-  timer = Timer { line: 0, period: 1000, policy: :repay(250), starts_stopped: true }
-  var guest = resumed_at(5000, Config { ..config_for(), timer })
+  var guest = resumed_at(5000, Timer { ..repaying, starts_stopped: true })
   expect guest.timer_setting() == :stopped and guest.tick_counts() == TickCounts {}
   expect guest.acknowledge() is none and guest.next_deadline() is none
   guest.set_timer(:periodic(2000))
@@ -89,7 +74,7 @@ test "a timer that starts stopped does nothing until it's given a period" {
 }
 
 test "stopping freezes the ticks that are owed, and the part of a period that had passed" {
-  var guest = resumed_at(3500)
+  var guest = resumed_at(3500, repaying)
   _ = read_trace(edit guest)
   guest.set_timer(:stopped)
   expect read_trace(edit guest).map(entry => entry.event) == [:lowered(0), :exited(:timer_change)]
@@ -109,7 +94,7 @@ test "stopping freezes the ticks that are owed, and the part of a period that ha
 }
 
 test "an idle guest sleeps until its one-shot, and takes it once" {
-  var guest = resumed_at(0)
+  var guest = resumed_at(0, repaying)
   guest.set_timer(:one_shot(1_000_000_000))
   expect guest.timer_setting() == :one_shot(1_000_000_000)
   expect guest.halt() and guest.next_deadline() == 1_000_000_000
@@ -124,7 +109,7 @@ test "an idle guest sleeps until its one-shot, and takes it once" {
 }
 
 test "a one-shot isn't a tick, and waits behind a mask until another setting replaces it" {
-  var guest = resumed_at(3000)
+  var guest = resumed_at(3000, repaying)
   expect handle_all(edit guest) == [0]
   guest.advance_to(3100)
   guest.set_timer(:one_shot(0))
@@ -144,7 +129,7 @@ test "a one-shot isn't a tick, and waits behind a mask until another setting rep
 }
 
 test "a one-shot that's set in the timer's own handler comes once that has ended" {
-  var guest = resumed_at(1000)
+  var guest = resumed_at(1000, repaying)
   expect guest.acknowledge() == 0
   guest.set_timer(:one_shot(1000))
   expect guest.is_pending(0) and guest.acknowledge() is none
@@ -153,7 +138,7 @@ test "a one-shot that's set in the timer's own handler comes once that has ended
 }
 
 test "a setting is refused for the first reason that applies, and changes nothing" {
-  var guest = Guest.new(config_for())
+  var guest = Guest.new(config_for(repaying))
   expect guest.set_timer(:periodic(0)) fails :wrong_state(:runnable)
   guest.resume()
   for period in [0, -1, 1 << 62, Int.max_value(), Int.min_value()] {
@@ -173,7 +158,7 @@ test "a setting is refused for the first reason that applies, and changes nothin
 }
 
 test "a guest with no timer has no setting, and can't give one" {
-  var guest = started(Config { ..config_for(), timer: none })
+  var guest = started(Config { ..config_for(repaying), timer: none })
   setting: virq.TimerSetting =
     each(:periodic(1000), :periodic(0), :one_shot(0), :one_shot(-1), :stopped)
   expect guest.set_timer(setting) fails :no_timer

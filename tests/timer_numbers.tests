@@ -1,17 +1,10 @@
 // The model counts a nanosecond at a time, so it can't follow the largest periods and times.
 // These tests check what must hold for numbers of any size.
 import random
-import virq { Config, Guest, Line, Nanos, TickCounts, TickPolicy, Timer, TimerSetting }
-import ./helpers { handle_all, started }
+import virq { Nanos, TickCounts, Timer, TimerSetting }
+import ./helpers { gapless, handle_all, merging, repaying, resumed_at }
 
 const last: Nanos = (1 << 62) - 1
-
-fn guest_with(policy: TickPolicy, catch_up_rate: Int? = none) -> Guest {
-  started(Config {
-    lines: [Line { priority: 0, trigger: :level }],
-    timer: Timer { line: 0, period: 1000, policy, catch_up_rate },
-  })
-}
 
 // A number is shifted right before it's used, so that all sizes are common.
 data Number { bits: Int, shift: u8 }
@@ -20,8 +13,8 @@ type Action = periodic(Number) | one_shot(Number) | stop | wait(Number) | handle
 fn Number.value(self) -> Int { @bits >> (@shift % 64) }
 
 test "no settings gain or lose a guest time, or fire its timer unasked" (actions: List<Action>) {
-  gap = each(0, 250)
-  var guest = guest_with(if gap == 0 { each(:merge, :repay(0)) } else { :repay(gap) })
+  (timer, gap) = each((merging, 0), (gapless, 0), (repaying, 250))
+  var guest = resumed_at(0, timer)
   var setting: TimerSetting = :periodic(1000), period = 1000, time_periodic = 0, clock = 0
   for action in actions {
     match action {
@@ -69,7 +62,7 @@ type Rate = Int where 101 <= it <= 10_000
 
 test "ticks are offered at the rate, whatever periods are set" (rate: Rate, periods: List<Number>) {
   gap = each(0, 250)
-  var guest = guest_with(:repay(gap), rate)
+  var guest = resumed_at(0, Timer { ..repaying, policy: :repay(gap), catch_up_rate: rate })
   guest.advance_to(each(1 << 61, last - (1 << 40)))
   expect guest.acknowledge() == 0 and guest.complete() == 0
   var taken = guest.now, spacing_start = i128(guest.now) * rate  // It's multiplied by the rate.
@@ -101,7 +94,7 @@ test "from any tick to any later one, the clock is at most a tick ahead of its r
   var rng = random.new(seed), period = 1000, earlier_ticks = List<Tick>()
   rate = 101 + rng.below(each(200, 9900))
   longest = 1 << rng.below(each(4, 40))
-  var guest = guest_with(:repay(0), rate)
+  var guest = resumed_at(0, Timer { ..gapless, catch_up_rate: rate })
   guest.advance_to(1 << 60)
   for _ in 0..100 {
     if rng.below(4) == 0 {
@@ -123,14 +116,14 @@ test "from any tick to any later one, the clock is at most a tick ahead of its r
 
 test "the spacing is exact when 100 periods don't fit in an Int" {
   (rate, spacing) = each((101, 1_141_506_440_204_798_986), (10_000, 11_529_215_046_068_469))
-  var guest = guest_with(:repay(0), rate)
+  var guest = resumed_at(0, Timer { ..gapless, catch_up_rate: rate })
   guest.set_timer(:periodic(1 << 60))
   guest.advance_to(1 << 61)
   expect handle_all(edit guest) == [0] and guest.next_deadline() == (1 << 61) + spacing
 }
 
 test "a spacing can end past the end of time" {
-  var guest = guest_with(:repay(0), 101)
+  var guest = resumed_at(0, Timer { ..gapless, catch_up_rate: 101 })
   guest.advance_to(last)
   expect handle_all(edit guest) == [0]
   guest.set_timer(:periodic(each(last - 1000, last)))
@@ -138,14 +131,14 @@ test "a spacing can end past the end of time" {
 }
 
 test "a spacing of under a nanosecond still holds ticks back" {
-  var guest = guest_with(:repay(0), 101)
+  var guest = resumed_at(0, Timer { ..gapless, catch_up_rate: 101 })
   guest.set_timer(:periodic(1))
   guest.advance_to(3)
   expect handle_all(edit guest) == [0, 0] and guest.next_deadline() == 4
 }
 
 test "all of time can be owed in the shortest periods, and then in the longest" {
-  var guest = guest_with(:repay(0))
+  var guest = resumed_at(0, gapless)
   guest.advance_to(last)
   guest.set_timer(:periodic(1))
   expect guest.tick_counts() == TickCounts { elapsed: last, owed: last }
@@ -155,7 +148,7 @@ test "all of time can be owed in the shortest periods, and then in the longest" 
 }
 
 test "all of time can be merged in the shortest periods" {
-  var guest = guest_with(:merge)
+  var guest = resumed_at(0, merging)
   guest.set_timer(:periodic(last))
   guest.advance_to(last)
   guest.set_timer(:periodic(1))
@@ -164,7 +157,7 @@ test "all of time can be merged in the shortest periods" {
 }
 
 test "a one-shot can be set for the last time that there is" {
-  var guest = guest_with(:merge)
+  var guest = resumed_at(0, merging)
   guest.set_timer(:one_shot(last))
   expect guest.next_deadline() == last and guest.advance_to(last - 1) == :held
   expect guest.advance_to(last) == :kicked and guest.exit_count(:tick) == 1
