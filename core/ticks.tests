@@ -1,3 +1,5 @@
+import ../tests/helpers { last_time }
+
 test "ticks are counted from the start, and elapse exactly on the period" {
   var ticks = Ticks.new(start: 1000, period: 10, policy: :repay(2))
   ticks.advance_to(1009)
@@ -39,11 +41,10 @@ test "a punctual tick also keeps its distance from a late one" {
 }
 
 test "the count is exact at the end of time" {
-  last: Nanos = (1 << 62) - 1
-  period = each(1, 976_563, last)
+  period = each(1, 976_563, last_time)
   var ticks = Ticks.new(start: 0, period, policy: :repay(period - 1))
-  ticks.advance_to(last)
-  expect ticks.counts.owed == last / period and ticks.lag() == last - last % period
-  ticks.deliver(last)
-  expect ticks.due_at() is some(due) and due >= last
+  ticks.advance_to(last_time)
+  expect ticks.counts.owed == last_time / period and ticks.lag() == last_time - last_time % period
+  ticks.deliver(last_time)
+  expect ticks.due_at() is some(due) and due >= last_time
 }

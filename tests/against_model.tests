@@ -1,6 +1,6 @@
 import random
 import virq { Config, ExitReason, Guest, Line, Outcome, TickPolicy, Timer, TraceEntry }
-import ./helpers { lines_in_slots, read_trace }
+import ./helpers { lines_in_slots, random_rate, read_trace }
 import ./host_model { HostModel }
 import ./model { Model, Step }
 
@@ -146,15 +146,6 @@ fn check_steps(config: Config, steps: [Step]) {
 // Few priorities, so that ties are common.
 const priorities: List<u8> = [0, 1, 1, 2, 3, 128, 255]
 
-// Most rates are slow, since with these periods a fast one's spacing is under a nanosecond.
-fn random_rate(edit rng: random.Rng) -> Int? {
-  match rng.below(8) {
-    0..=3 => none
-    4..=6 => 101 + rng.below(200)
-    else => 101 + rng.below(9900)
-  }
-}
-
 fn random_config(edit rng: random.Rng, line_count: Size) -> Config {
   var lines = List.filled_by(line_count, _ => Line {
     priority: priorities[rng.below(priorities.size)],
@@ -163,12 +154,15 @@ fn random_config(edit rng: random.Rng, line_count: Size) -> Config {
 
   period = 1 + rng.below(30)
   policy: TickPolicy = if rng.below(3) == 0 { :merge } else { :repay(rng.below(period)) }
+
+  // With these periods, a fast rate's spacing is under a nanosecond.
+  has_rate = policy != :merge and rng.below(2) == 0
   timer = Timer {
     line: rng.below(line_count),
     period,
     policy,
     starts_stopped: rng.below(5) == 0,
-    catch_up_rate: if policy == :merge { none } else { random_rate(edit rng) },
+    catch_up_rate: if has_rate { random_rate(edit rng, slow_up_to: 300) } else { none },
   }
 
   lines[timer.line].trigger = :level

@@ -1,7 +1,7 @@
 // Timers that are declared with a catch-up rate.
 import virq { Config, Guest, Line, Nanos, TickCounts, Timer }
 import ./helpers {
-  config_for, handle_all, paced, pause, read_trace, repaying, resumed_at, tick_times,
+  config_for, handle_all, paced, pause, read_events, repaying, resumed_at, second, tick_times,
 }
 
 test "missed ticks are repaid a spacing apart, and with no rate a gap apart" {
@@ -65,14 +65,14 @@ test "a longer spacing can lower the line, and a shorter one raise it" {
   expect handle_all(edit guest) == [0]
   guest.advance_to(4000)
   expect guest.is_pending(0)
-  _ = read_trace(edit guest)
+  _ = read_events(edit guest)
   guest.set_timer(:periodic(1500))
-  expect read_trace(edit guest).map(entry => entry.event) == [:lowered(0), :exited(:timer_change)]
+  expect read_events(edit guest) == [:lowered(0), :exited(:timer_change)]
   expect guest.acknowledge() is none
   expect guest.tick_counts().owed == 2 and guest.next_deadline() == 4250
 
   guest.set_timer(:periodic(1001))
-  expect read_trace(edit guest).map(entry => entry.event) == [:raised(0), :exited(:timer_change)]
+  expect read_events(edit guest) == [:raised(0), :exited(:timer_change)]
   expect handle_all(edit guest) == [0]
 }
 
@@ -147,7 +147,6 @@ test "a timer that starts stopped keeps its rate, and spaces ticks by the period
 }
 
 test "a 100 Hz guest makes up a minute's pause in a minute at 200%" {
-  second = 1_000_000_000
   var guest = resumed_at(60 * second, Timer { ..paced, period: second / 100 })
   expect tick_times(edit guest, until: 90 * second).size == 6001
   expect guest.tick_counts() == TickCounts { elapsed: 9000, delivered: 6001, owed: 2999 }

@@ -1,5 +1,11 @@
 // What the tests share.
-import virq { Config, Guest, Line, Nanos, Priority, SlotCount, Timer, TraceEntry }
+import random
+import virq { Config, Event, Guest, Line, Nanos, Priority, SlotCount, Timer, TraceEntry }
+
+pub const microsecond = 1000
+pub const millisecond = 1_000_000
+pub const second = 1_000_000_000
+pub const last_time: Nanos = (1 << 62) - 1
 
 // Most tests of the timer use one of these, or change a field of one.
 pub const repaying = Timer { line: 0, period: 1000, policy: :repay(250) }
@@ -50,6 +56,10 @@ pub fn read_trace(edit guest: Guest) -> List<TraceEntry> {
   entries
 }
 
+pub fn read_events(edit guest: Guest) -> List<Event> {
+  read_trace(edit guest).map(entry => entry.event)
+}
+
 // Takes and completes interrupts until there are none left, and returns their lines in order.
 pub fn handle_all(edit guest: Guest) -> List<Size> {
   var handled = List<Size>()
@@ -66,4 +76,10 @@ pub fn tick_times(edit guest: Guest, until: Nanos) -> List<Nanos> {
     if deadline > until { return times }
     guest.advance_to(deadline)
   }
+}
+
+// Any catch-up rate, though three in four are slow.
+pub fn random_rate(edit rng: random.Rng, slow_up_to: Int) -> Int {
+  fastest = if rng.below(4) == 0 { 10_000 } else { slow_up_to }
+  101 + rng.below(fastest - 100)
 }

@@ -1,11 +1,7 @@
 // Guests whose hosts give them the time, or a processor, later than their deadlines.
 import random
 import virq { Guest, Nanos, Timer }
-import ./helpers { gapless, handle_all, resumed_at }
-
-const microsecond = 1000
-const millisecond = 1_000_000
-const second = 1_000_000_000
+import ./helpers { gapless, handle_all, microsecond, millisecond, random_rate, resumed_at, second }
 
 // Takes the next tick this long after it's offered. One that's pending was offered just now.
 fn take_late(edit guest: Guest, delay: Nanos) {
@@ -40,22 +36,20 @@ test "a guest that's given the time every millisecond makes up a pause at 110%" 
   expect guest.now == 10_819 * millisecond and guest.clock_lag() == 0
 }
 
-// Most rates are slow, since those leave the least room for lateness.
-fn random_rate(edit rng: random.Rng) -> Int? {
-  match rng.below(8) {
-    0 => none
-    1..=5 => 101 + rng.below(100)
-    else => 101 + rng.below(9900)
-  }
-}
-
 test "a guest that's less than its period minus its gap late is never owed three ticks" (
   seed: u32,
 ) {
   var rng = random.new(seed)
   period = 1 + rng.below(1 << (1 + rng.below(50)))
   gap = if rng.below(2) == 0 { 0 } else { rng.below(period) }
-  catch_up_rate = random_rate(edit rng)
+
+  // Slow rates leave the least room for lateness.
+  catch_up_rate = if rng.below(8) == 0 {
+    none
+  } else {
+    some(random_rate(edit rng, slow_up_to: 200))
+  }
+
   var guest = resumed_at(0, Timer { line: 0, period, policy: :repay(gap), catch_up_rate })
   longest = period - gap - 1
   for _ in 0..300 {

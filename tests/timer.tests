@@ -1,5 +1,5 @@
 import virq { Config, Guest, Line, TickCounts, Timer }
-import ./helpers { config_for, handle_all, pause, resumed_at, started, tick_times }
+import ./helpers { config_for, handle_all, last_time, pause, resumed_at, started, tick_times }
 
 const clock = 0
 const key = 1
@@ -65,7 +65,7 @@ test "a guest that starts late isn't owed the ticks from before it" {
 
 test "there's no deadline past the end of time" {
   var guest = resumed_at(0, with_gap, lines)
-  pause(edit guest, until: (1 << 62) - 1)
+  pause(edit guest, until: last_time)
   expect handle_all(edit guest) == [clock] and guest.next_deadline() is none
 }
 

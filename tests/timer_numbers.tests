@@ -2,9 +2,7 @@
 // These tests check what must hold for numbers of any size.
 import random
 import virq { Nanos, TickCounts, Timer, TimerSetting }
-import ./helpers { gapless, handle_all, merging, repaying, resumed_at }
-
-const last: Nanos = (1 << 62) - 1
+import ./helpers { gapless, handle_all, last_time, merging, repaying, resumed_at }
 
 // A number is shifted right before it's used, so that all sizes are common.
 data Number { bits: Int, shift: u8 }
@@ -18,13 +16,13 @@ test "no settings gain or lose a guest time, or fire its timer unasked" (actions
   var setting: TimerSetting = :periodic(1000), period = 1000, time_periodic = 0, clock = 0
   for action in actions {
     match action {
-      :periodic(n) if gap < n.value() <= last => {
+      :periodic(n) if gap < n.value() <= last_time => {
         period = n.value()
         setting = :periodic(period)
         guest.set_timer(setting)
       }
       :periodic(n) => expect guest.set_timer(:periodic(n.value())) fails _
-      :one_shot(n) if 0 <= n.value() <= last => {
+      :one_shot(n) if 0 <= n.value() <= last_time => {
         setting = :one_shot(n.value())
         guest.set_timer(setting)
       }
@@ -34,7 +32,7 @@ test "no settings gain or lose a guest time, or fire its timer unasked" (actions
         guest.set_timer(setting)
       }
       :wait(n) => {
-        time = n.value().floor_mod(last - guest.now + 1)
+        time = n.value().floor_mod(last_time - guest.now + 1)
         if setting is :periodic(_) { time_periodic += time }
         guest.advance_to(guest.now + time)
       }
@@ -63,16 +61,16 @@ type Rate = Int where 101 <= it <= 10_000
 test "ticks are offered at the rate, whatever periods are set" (rate: Rate, periods: List<Number>) {
   gap = each(0, 250)
   var guest = resumed_at(0, Timer { ..repaying, policy: :repay(gap), catch_up_rate: rate })
-  guest.advance_to(each(1 << 61, last - (1 << 40)))
+  guest.advance_to(each(1 << 61, last_time - (1 << 40)))
   expect guest.acknowledge() == 0 and guest.complete() == 0
   var taken = guest.now, spacing_start = i128(guest.now) * rate  // It's multiplied by the rate.
   for number in periods {
-    period = gap + 1 + number.value().floor_mod(last - gap)
+    period = gap + 1 + number.value().floor_mod(last_time - gap)
     guest.set_timer(:periodic(period))
     if guest.tick_counts().owed == 0 { continue }
     spacing = i128(period) * 100
     due = max((spacing_start + spacing) / rate, i128(taken) + gap)
-    if due > last {
+    if due > last_time {
       expect not guest.is_pending(0) and guest.next_deadline() is none
       continue
     }
@@ -124,9 +122,9 @@ test "the spacing is exact when 100 periods don't fit in an Int" {
 
 test "a spacing can end past the end of time" {
   var guest = resumed_at(0, Timer { ..gapless, catch_up_rate: 101 })
-  guest.advance_to(last)
+  guest.advance_to(last_time)
   expect handle_all(edit guest) == [0]
-  guest.set_timer(:periodic(each(last - 1000, last)))
+  guest.set_timer(:periodic(each(last_time - 1000, last_time)))
   expect guest.acknowledge() is none and guest.next_deadline() is none
 }
 
@@ -139,27 +137,30 @@ test "a spacing of under a nanosecond still holds ticks back" {
 
 test "all of time can be owed in the shortest periods, and then in the longest" {
   var guest = resumed_at(0, gapless)
-  guest.advance_to(last)
+  guest.advance_to(last_time)
   guest.set_timer(:periodic(1))
-  expect guest.tick_counts() == TickCounts { elapsed: last, owed: last }
-  guest.set_timer(:periodic(last))
-  expect guest.tick_counts() == TickCounts { elapsed: 1, owed: 1 } and guest.clock_lag() == last
-  expect handle_all(edit guest) == [0] and guest.clock() == last and guest.next_deadline() is none
+  expect guest.tick_counts() == TickCounts { elapsed: last_time, owed: last_time }
+  guest.set_timer(:periodic(last_time))
+  expect guest.tick_counts() == TickCounts { elapsed: 1, owed: 1 }
+    and guest.clock_lag() == last_time
+  expect handle_all(edit guest) == [0]
+    and guest.clock() == last_time
+    and guest.next_deadline() is none
 }
 
 test "all of time can be merged in the shortest periods" {
   var guest = resumed_at(0, merging)
-  guest.set_timer(:periodic(last))
-  guest.advance_to(last)
+  guest.set_timer(:periodic(last_time))
+  guest.advance_to(last_time)
   guest.set_timer(:periodic(1))
-  expect guest.tick_counts() == TickCounts { elapsed: last, owed: 1, merged: last - 1 }
-  expect handle_all(edit guest) == [0] and guest.clock() == 1 and guest.clock_lag() == last - 1
+  expect guest.tick_counts() == TickCounts { elapsed: last_time, owed: 1, merged: last_time - 1 }
+  expect handle_all(edit guest) == [0] and guest.clock() == 1 and guest.clock_lag() == last_time - 1
 }
 
 test "a one-shot can be set for the last time that there is" {
   var guest = resumed_at(0, merging)
-  guest.set_timer(:one_shot(last))
-  expect guest.next_deadline() == last and guest.advance_to(last - 1) == :held
-  expect guest.advance_to(last) == :kicked and guest.exit_count(:tick) == 1
+  guest.set_timer(:one_shot(last_time))
+  expect guest.next_deadline() == last_time and guest.advance_to(last_time - 1) == :held
+  expect guest.advance_to(last_time) == :kicked and guest.exit_count(:tick) == 1
   expect handle_all(edit guest) == [0]
 }
