@@ -201,7 +201,7 @@ test "a guest can't tell the slots from a controller that has none" (seed: u32, 
   check_steps(random_config(edit rng, 5), steps)
 }
 
-test "nor can it over a long run, with few lines or with several banks of them" (seed: u32) {
+test "a guest matches the models over a long run, with few lines or several banks" (seed: u32) {
   var rng = random.new(seed)
   config = random_config(edit rng, [2, 4, 7, 12, 140][rng.below(5)])
   var guest = Guest.new(config), model = Model.new(config), host = HostModel {}

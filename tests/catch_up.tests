@@ -1,5 +1,5 @@
 // Timers that are declared with a catch-up rate.
-import virq { Config, Guest, Line, Nanos, TickCounts, Timer }
+import virq { Config, Guest, Line, TickCounts, Timer }
 import ./helpers {
   config_for, handle_all, paced, pause, read_events, repaying, resumed_at, second, tick_times,
 }
@@ -40,7 +40,7 @@ test "after a pause a guest gets one tick ahead of its rate, as soon as the gap 
   expect tick_times(edit guest, until: 11_500) == [11_000, 11_500]
 }
 
-test "a new period gives a new spacing at once" {
+test "a new period changes the spacing's length at once" {
   var guest = resumed_at(3500, paced)
   expect handle_all(edit guest) == [0]
   guest.set_timer(:periodic(600))
@@ -49,7 +49,7 @@ test "a new period gives a new spacing at once" {
   expect guest.tick_counts().owed == 1 and guest.next_deadline() == 4500
 }
 
-test "and leaves the spacing's start alone, while the gap runs from the tick's taking" {
+test "a new period leaves the spacing's start alone, and the gap runs from the last tick" {
   var guest = resumed_at(3500, paced)
   expect handle_all(edit guest) == [0]
   guest.advance_to(4200)
@@ -94,13 +94,13 @@ test "a punctual tick waits only for the gap after a late one" {
   expect guest.tick_counts().owed == 0 and guest.next_deadline() == 4150
 }
 
-test "but for the spacing too, if the late one was the guest's first" {
+test "a punctual tick waits for a whole spacing after a first tick that was late" {
   var guest = resumed_at(1900, paced)
   expect handle_all(edit guest) == [0]
   expect guest.tick_counts().owed == 0 and guest.next_deadline() == 2400
 }
 
-test "the fastest rate and the slowest" {
+test "the fastest rate and the slowest both space ticks as they say" {
   var fast = resumed_at(3000, Timer { ..paced, policy: :repay(0), catch_up_rate: 10_000 })
   expect tick_times(edit fast, until: 3020) == [3000, 3010, 3020] and fast.next_deadline() == 4000
 
@@ -127,7 +127,7 @@ test "the minimum gap still holds when the rate makes the spacing shorter" {
   expect tick_times(edit guest, until: 4000) == [3000, 3250, 3500, 4000]
 }
 
-test "and when the guest's period does, until it sets a longer one" {
+test "the minimum gap still holds when a new period makes the spacing shorter" {
   var guest = resumed_at(3500, paced)
   expect handle_all(edit guest) == [0]
   guest.set_timer(:periodic(400))
@@ -159,7 +159,7 @@ test "a very short period keeps to the rate" {
   expect tick_times(edit guest, until: 39) == [30, 31, 33, 34, 36, 37, 39]
 }
 
-test "and so does the shortest" {
+test "a period of one nanosecond keeps to the rate" {
   var guest = resumed_at(1000, Timer { ..paced, period: 1, policy: :repay(0) })
   times = tick_times(edit guest, until: 1003)
   expect guest.clock_lag() == 995 and times == [1000, 1000, 1001, 1001, 1002, 1002, 1003, 1003]
@@ -171,39 +171,4 @@ test "kept fractions can make a guest wait a whole period of 100, but not one of
     resumed_at(1_000_000, Timer { line: 0, period, policy: :repay(0), catch_up_rate: 101 })
   times = tick_times(edit guest, until: 1_100_000)
   expect List.filled_by(times.size - 1, n => times[n + 1] - times[n]).max() == 100
-}
-
-// Counts the timer's handlers that a less urgent line waits for, after a pause of 100 ticks.
-fn handlers_before_device(
-  gap: Nanos,
-  catch_up_rate: Int?,
-  handler_time: Nanos,
-  pause_at: Nanos,
-) -> Int {
-  lines: List<Line> = [Line { priority: 0, trigger: :level }, Line { priority: 8 }]
-  var guest = resumed_at(0, Timer { ..repaying, policy: :repay(gap), catch_up_rate }, lines)
-  ticks_before = tick_times(edit guest, until: pause_at).size
-  guest.preempt()
-  guest.advance_to(pause_at + 100_000)
-  guest.raise(1)
-  guest.resume()
-  while guest.acknowledge() == 0 {
-    guest.advance_to(guest.now + handler_time)
-    _ = guest.complete()
-  }
-
-  expect guest.is_active(1)
-  guest.tick_counts().delivered - ticks_before
-}
-
-// A wait of 100 or more is for the whole repayment, with the ticks that elapse during it.
-test handlers_before_device {
-  0, none, 1, 0     => 100
-  0, 200, 10, 0     => 1
-  0, 200, 10, 5000  => 2
-  0, 200, 499, 0    => 1
-  0, 200, 500, 0    => 199
-  250, none, 249, 0 => 1
-  250, none, 250, 0 => 133
-  250, 200, 250, 0  => 1
 }

@@ -18,7 +18,7 @@ test "a guest that takes each tick a little late has no lag" {
   expect guest.clock_lag() == 0 and guest.next_deadline() == 1_001_000
 }
 
-test "nor has a 1000 Hz guest, after ten seconds of that" {
+test "a 1000 Hz guest that takes each tick a little late has no lag after ten seconds" {
   (rate, delay) = each((200, 600 * microsecond), (101, 50 * microsecond))
   var guest = resumed_at(0, Timer { ..gapless, period: millisecond, catch_up_rate: rate })
   while guest.now < 10 * second { take_late(edit guest, delay) }
@@ -58,7 +58,7 @@ test "a guest that's less than its period minus its gap late is never owed three
   }
 }
 
-test "a host that's later than that can leave its guest ever further behind" {
+test "a host that's later than the period minus the gap can leave its guest ever further behind" {
   var guest = resumed_at(0, Timer { ..gapless, catch_up_rate: 200 })
   for now in 4000..=1_000_000 by 4000 {
     guest.advance_to(now)

@@ -15,7 +15,7 @@ test "a longer period turns the owed ticks into fewer" {
   expect guest.clock() == 2000 and guest.clock_lag() == 0 and guest.next_deadline() == 4000
 }
 
-test "a shorter period turns them into more, which still wait for the gap" {
+test "a shorter period turns the owed ticks into more, which still wait for the gap" {
   var guest = resumed_at(3500, repaying)
   expect handle_all(edit guest) == [0]
   exits = guest.total_exits()
@@ -37,7 +37,7 @@ test "under merging, a new period leaves one tick owed and merges the rest" {
   expect guest.clock() == 400 and guest.clock_lag() == 2800 and guest.next_deadline() == 3600
 }
 
-test "so a shorter period puts a merging guest's clock behind for good, though it was never away" {
+test "a shorter period puts a merging guest's clock behind for good, though it was never away" {
   var guest = resumed_at(0, Timer { ..merging, period: 10 * millisecond })
   guest.advance_to(9 * millisecond)
   guest.set_timer(:periodic(millisecond))
