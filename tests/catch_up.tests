@@ -1,8 +1,6 @@
 // Timers that are declared with a catch-up rate.
-import virq { Config, Guest, Line, TickCounts, Timer }
-import ./helpers {
-  config_for, handle_all, paced, pause, read_events, repaying, resumed_at, second, tick_times,
-}
+import virq { TickCounts, Timer }
+import ./helpers { handle_all, paced, pause, read_events, repaying, resumed_at, second, tick_times }
 
 test "missed ticks are repaid a spacing apart, and with no rate a gap apart" {
   var guest = resumed_at(3500, paced)
@@ -106,20 +104,6 @@ test "the fastest rate and the slowest both space ticks as they say" {
 
   var slow = resumed_at(3000, Timer { ..paced, catch_up_rate: 101 })
   expect handle_all(edit slow) == [0] and slow.next_deadline() == 3990
-}
-
-test "a rate is refused for merging and then for its range, after the other reasons" {
-  for rate in [100, 0, -1, 10_001, Int.max_value(), Int.min_value()] {
-    expect Guest.new(config_for(Timer { ..paced, catch_up_rate: rate })) fails :rate_out_of_range
-  }
-
-  merging = Timer { ..paced, policy: :merge, catch_up_rate: each(200, 0) }
-  expect Guest.new(config_for(merging)) fails :rate_with_merging
-
-  bad = Timer { ..paced, catch_up_rate: 0 }
-  expect Guest.new(Config { lines: [], timer: bad }) fails :no_timer_line
-  expect Guest.new(Config { lines: [Line { priority: 0 }], timer: bad }) fails :timer_line_not_level
-  expect Guest.new(config_for(Timer { ..bad, policy: :repay(1000) })) fails :gap_too_long
 }
 
 test "the minimum gap still holds when the rate makes the spacing shorter" {

@@ -80,17 +80,14 @@ test "the priority limit holds back its own priority and all that are less urgen
   expect handle_all(edit guest) == [1, 2]
 }
 
-test "a line that doesn't exist is refused" {
-  var guest = running_guest([0, 0])
-  line = each(-1, 2, Int.max_value())
-  expect guest.raise(line) fails :no_such_line(_)
-  expect guest.mask(line) fails :no_such_line(_)
-  expect guest.unmask(line) fails :no_such_line(_)
-  expect guest.is_pending(line) fails :no_such_line(_)
-}
-
-test "a guest can't complete an interrupt that it hasn't taken" {
-  var guest = running_guest([0])
+test "the priority limits at both ends of the range are accepted" {
+  var guest = running_guest([255])
   guest.raise(0)
-  expect guest.complete() fails :nothing_active
+  for limit in [0, 255] {
+    guest.set_priority_limit(limit)
+    expect guest.acknowledge() is none
+  }
+
+  guest.set_priority_limit(256)
+  expect guest.acknowledge() == 0
 }

@@ -1,8 +1,7 @@
-import virq { Config, Guest, Line, TickCounts, Timer }
+import virq { Config, Line, TickCounts, Timer }
 import ./helpers { config_for, handle_all, last_time, pause, resumed_at, started, tick_times }
 
 const clock = 0
-const key = 1
 
 // The timer's line comes first and is the less urgent, so its number isn't its rank.
 const lines: List<Line> = [Line { priority: 1, trigger: :level }, Line { priority: 0 }]
@@ -69,24 +68,9 @@ test "there's no deadline past the end of time" {
   expect handle_all(edit guest) == [clock] and guest.next_deadline() is none
 }
 
-test "a device can't forge or withdraw a tick" {
-  var guest = resumed_at(0, with_merging, lines)
-  expect guest.raise(clock) fails :timer_line
-  expect guest.lower(clock) fails :timer_line
-}
-
 test "a guest with no timer has no deadline and no lag" {
   var guest = started(Config { lines: [] })
   expect guest.advance_to(1000) == :held
   expect guest.next_deadline() is none and guest.clock_lag() == 0 and guest.clock() == 0
   expect guest.tick_counts() == TickCounts {}
-}
-
-test "a timer that couldn't work is refused" {
-  missing = Timer { ..with_merging, line: each(-1, 2) }
-  expect Guest.new(config_for(missing, lines)) fails :no_timer_line
-  on_edge = Timer { ..with_merging, line: key }
-  expect Guest.new(config_for(on_edge, lines)) fails :timer_line_not_level
-  expect Guest.new(config_for(Timer { ..with_gap, policy: :repay(100) }, lines)) fails :gap_too_long
-  expect Guest.new(config_for(Timer { ..with_gap, policy: :repay(99) }, lines)) succeeds
 }

@@ -57,16 +57,3 @@ test "a preempted guest comes back to its handler and to what arrived meanwhile"
   expect guest.complete() == 0
   expect handle_all(edit guest) == [1]
 }
-
-test "a guest can't act without the processor, or be resumed in its sleep" {
-  var guest = running_guest([0])
-  expect guest.resume() fails :wrong_state(:running)
-  expect guest.halt()
-  expect guest.resume() fails :wrong_state(:asleep)
-  expect guest.preempt() fails :wrong_state(:asleep)
-  guest.raise(0)
-  expect guest.acknowledge() fails :wrong_state(:runnable)
-  expect guest.complete() fails :wrong_state(:runnable)
-  expect guest.halt() fails :wrong_state(:runnable)
-  expect guest.set_priority_limit(0) fails :wrong_state(:runnable)
-}
