@@ -29,6 +29,16 @@ test "a spacing's end is rounded down, and its fraction is kept for the next" {
   expect tick_times(edit guest, until: 8000) == [6000, 6666, 7333, 8000]
 }
 
+test "a spacing's fraction outlasts a stop and a new period" {
+  var guest = resumed_at(6000, Timer { ..paced, catch_up_rate: 150 })
+  expect tick_times(edit guest, until: 6666) == [6000, 6666]
+  guest.set_timer(:stopped)
+  guest.advance_to(6700)
+  guest.set_timer(:periodic(1100))
+  expect guest.tick_counts().owed == 4 and guest.clock_lag() == 4400
+  expect guest.next_deadline() == 7400
+}
+
 test "after a pause a guest gets one tick ahead of its rate, as soon as the gap allows" {
   (gap, times) = each((250, [10_000, 10_250, 10_500]), (0, [10_000, 10_000, 10_500]))
   var guest = resumed_at(1000, Timer { ..paced, policy: :repay(gap) })
@@ -36,6 +46,16 @@ test "after a pause a guest gets one tick ahead of its rate, as soon as the gap 
   pause(edit guest, until: 10_000)
   expect tick_times(edit guest, until: 10_500) == times
   expect tick_times(edit guest, until: 11_500) == [11_000, 11_500]
+}
+
+test "a long stop counts as a pause" {
+  var guest = resumed_at(5000, paced)
+  expect handle_all(edit guest) == [0]
+  guest.set_timer(:stopped)
+  guest.advance_to(100_000)
+  guest.set_timer(:periodic(1000))
+  expect tick_times(edit guest, until: 101_000) == [100_000, 100_250, 100_500, 101_000]
+  expect guest.clock() == 5000 and guest.clock_lag() == 1000 and guest.next_deadline() == 101_500
 }
 
 test "a new period changes the spacing's length at once" {
@@ -82,6 +102,16 @@ test "a one-shot neither waits for a spacing nor starts one" {
   expect tick_times(edit guest, until: 3200) == [3200]
   guest.set_timer(:periodic(1000))
   expect guest.next_deadline() == 3500
+}
+
+test "unmasking doesn't cut a spacing short" {
+  var guest = resumed_at(3000, paced)
+  expect handle_all(edit guest) == [0]
+  guest.mask(0)
+  expect guest.halt() and guest.next_deadline() is none
+  guest.advance_to(3400)
+  expect guest.unmask(0) == :held and guest.next_deadline() == 3500
+  expect guest.advance_to(3500) == :woke
 }
 
 test "a punctual tick waits only for the gap after a late one" {

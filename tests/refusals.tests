@@ -152,3 +152,20 @@ test "a rate is refused for merging and then for its range, after the other reas
   expect Guest.new(Config { lines: [Line { priority: 0 }], timer: bad }) fails :timer_line_not_level
   expect Guest.new(config_for(Timer { ..bad, policy: :repay(1000) })) fails :gap_too_long
 }
+
+fn refusal_text<E: Shown>(call: fn() fails E) -> Text {
+  call() catch refusal { return "{refusal}" }
+  panic("the call wasn't refused")
+}
+
+test "a refusal says why in words" {
+  var guest = resumed_at(5, paced)
+  expect refusal_text(() => { guest.advance_to(4) }) == "the guest is already past that time"
+  expect refusal_text(() => { guest.raise(0) }) == "only the timer can raise or lower its line"
+  expect refusal_text(() => { _ = guest.complete() }) == "the guest isn't handling an interrupt"
+  expect refusal_text(() => guest.resume()) == "that can't be done while the guest is running"
+
+  config = config_for(Timer { ..merging, catch_up_rate: 200 })
+  expect refusal_text(() => { _ = Guest.new(config) })
+    == "a timer that merges its missed ticks can't have a catch-up rate"
+}

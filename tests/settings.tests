@@ -90,6 +90,17 @@ test "stopping freezes the ticks that are owed, and the part of a period that ha
   expect guest.clock() == 4000 and guest.clock_lag() == 0 and guest.next_deadline() == 11_500
 }
 
+test "under merging, a one-shot freezes the owed time too" {
+  var guest = resumed_at(3500, merging)
+  guest.set_timer(:one_shot(20_000))
+  guest.advance_to(10_000)
+  guest.set_timer(:periodic(400))
+  expect guest.tick_counts() == TickCounts { elapsed: 5, owed: 1, merged: 4 }
+  expect guest.clock_lag() == 3200
+  expect handle_all(edit guest) == [0]
+  expect guest.clock() == 400 and guest.clock_lag() == 2800 and guest.next_deadline() == 10_100
+}
+
 test "an idle guest sleeps until its one-shot, and takes it once" {
   var guest = resumed_at(0, repaying)
   guest.set_timer(:one_shot(1_000_000_000))

@@ -1,5 +1,5 @@
-import virq { Slot }
-import ./helpers { handle_all, lines_in_slots, running_guest }
+import virq { Config, Guest, Line, Slot, Timer }
+import ./helpers { config_for, handle_all, lines_in_slots, paced, read_events, running_guest }
 
 test "a guest resumes with its most urgent interrupts in the slots, and exits once to refill" {
   var guest = running_guest([40, 30, 20, 10], slot_count: 2)
@@ -17,6 +17,22 @@ test "an interrupt that's pushed out of a slot stays pending" {
   for line in 0..3 { expect guest.raise(line) == :kicked }
   expect lines_in_slots(guest) == [2, 1] and guest.is_pending(0)
   expect handle_all(edit guest) == [2, 1, 0]
+}
+
+test "a tick that's pushed out of its slot stays owed, and starts no spacing" {
+  lines: List<Line> = [Line { priority: 0 }, Line { priority: 8, trigger: :level }]
+  var guest = Guest.new(Config { ..config_for(Timer { ..paced, line: 1 }, lines), slot_count: 1 })
+  guest.advance_to(3000)
+  guest.resume()
+  _ = read_events(edit guest)
+  expect guest.raise(0) == :kicked
+  expect read_events(edit guest) == [:raised(0), :exited(:arrival), :pushed_out(1)]
+
+  expect guest.acknowledge() == 0
+  guest.advance_to(3100)
+  expect guest.complete() == 0 and guest.exit_count(:refill) == 1
+  expect handle_all(edit guest) == [1]
+  expect guest.tick_counts().owed == 2 and guest.next_deadline() == 3600
 }
 
 test "an arrival that can wait for the refill doesn't stop the guest" {

@@ -1,5 +1,7 @@
 import virq { Config, Line, TickCounts, Timer }
-import ./helpers { config_for, handle_all, last_time, pause, resumed_at, started, tick_times }
+import ./helpers {
+  config_for, handle_all, last_time, paced, pause, resumed_at, started, tick_times,
+}
 
 const clock = 0
 
@@ -54,6 +56,15 @@ test "a masked timer never wakes its guest, and its ticks are still owed" {
   expect guest.halt() and guest.next_deadline() is none
   expect guest.advance_to(1000) == :held and guest.tick_counts().owed == 10
   expect guest.unmask(clock) == :woke
+}
+
+test "a priority limit holds back the timer as well" {
+  var guest = started(Config { ..config_for(paced), start: 5050 })
+  guest.set_priority_limit(0)
+  expect guest.halt() and guest.next_deadline() == 6050
+  expect guest.advance_to(6050) == :held and guest.next_deadline() is none
+  guest.advance_to(9050)
+  expect guest.state == :asleep and guest.tick_counts().owed == 4
 }
 
 test "a guest that starts late isn't owed the ticks from before it" {
