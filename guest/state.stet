@@ -28,24 +28,16 @@ pub type Guest {
   // So a tick that's owed is held back by nothing but the gap, the spacing or the timer's setting,
   // and a one-shot is neither early nor late.
   claim if @timer is some(timer) and @timer_line() is some(line) {
-    ticks = timer.ticks
-    is_in_gap = ticks.policy is :repay(min_gap)
-      and ticks.last_delivery is some(last)
-      and @now - last < min_gap
-    is_in_spacing = @catch_up_rate() is some(rate)
-      and ticks.last_delivery is not none
-      and @now < (@scaled_spacing_start() + ticks.period * 100) / rate
     @has_pending(line) == match @timer_setting() {
-      some(:periodic(_)) => ticks.counts.owed > 0 and not is_in_gap and not is_in_spacing
+      some(:periodic(_)) =>
+        timer.ticks.counts.owed > 0 and not @is_in_gap() and not @is_in_spacing()
       some(:one_shot(time)) => @now >= time
       some(:stopped) | none => false
     }
   }
 
   // Whatever period the guest has set, it's longer than the minimum gap.
-  claim if @timer is some(timer) and timer.ticks.policy is :repay(min_gap) {
-    min_gap < timer.ticks.period
-  }
+  claim if @timer is some(timer) and timer.ticks.policy is :repay(min_gap) { min_gap < @period() }
 
   // No interrupt is lost. Only these calls end one, and they say which.
   claim every pub method except [acknowledge, lower, set_timer] {
@@ -82,21 +74,18 @@ pub type Guest {
   claim every pub method { identical(@controller.lines, old @controller.lines) }
   claim every pub method { @controller.slots.count() == (old @controller.slots).count() }
   claim every pub method { @timer_wiring() == (old self).timer_wiring() }
-  claim every pub method { @catch_up_rate() == (old self).catch_up_rate() }
 
   // A setting stays until the guest replaces it or takes its one-shot.
   claim every pub method except [acknowledge, set_timer] {
     @timer_setting() == (old self).timer_setting()
   }
 
-  claim every pub method except [set_timer] {
-    @timer?.ticks.period == (old self).timer?.ticks.period
-  }
+  claim every pub method except [set_timer] { @period() == (old self).period() }
 
   // Only `acknowledge` delivers a tick, moves the guest's clock or starts a spacing.
   claim every pub method except [acknowledge] {
-    @timer?.ticks.last_delivery == (old self).timer?.ticks.last_delivery
-      and @timer?.ticks.counts.delivered == (old self).timer?.ticks.counts.delivered
+    @last_tick() == (old self).last_tick()
+      and @tick_counts().delivered == (old self).tick_counts().delivered
       and @clock() == (old self).clock()
       and @scaled_spacing_start() == (old self).scaled_spacing_start()
   }
@@ -108,7 +97,7 @@ pub type Guest {
       and timer.ticks.part(@now) < timer.ticks.period
   }
   claim every pub method except [advance_to, set_timer] {
-    @timer?.ticks.counts.elapsed == (old self).timer?.ticks.counts.elapsed
+    @tick_counts().elapsed == (old self).tick_counts().elapsed
   }
 
   // No setting gains or loses the guest any time.

@@ -89,10 +89,25 @@ spec fn Guest.declared(self, line: Int) -> Line? {
 
 spec fn Guest.timer_line(self) -> Int? { @controller.line_of(try @timer?.rank) }
 
-spec fn Guest.timer_wiring(self) -> (Rank?, TickPolicy)? {
-  timer = try @timer
-  (some(timer.rank), timer.ticks.policy)
+// Whether `acknowledge` returned a line, and it's the timer's.
+spec fn Guest.is_timer_line(self, taken: Int?) -> Bool {
+  taken is not none and taken == @timer_line()
 }
+
+// All that's declared of a timer and that no setting can change.
+spec data Wiring { line: Int?, policy: TickPolicy, catch_up_rate: Int? }
+
+spec fn wiring_of(timer: Timer) -> Wiring {
+  Wiring { line: timer.line, policy: timer.policy, catch_up_rate: timer.catch_up_rate }
+}
+
+spec fn Guest.timer_wiring(self) -> Wiring? {
+  timer = try @timer
+  Wiring { line: @timer_line(), policy: timer.ticks.policy, catch_up_rate: @catch_up_rate() }
+}
+
+// The latest period, or 0 if there's no timer.
+spec fn Guest.period(self) -> Int { @timer?.ticks.period else 0 }
 
 spec fn Guest.catch_up_rate(self) -> Int? { try (try @timer).ticks.spacing?.rate }
 
@@ -103,6 +118,25 @@ spec fn Guest.scaled_spacing_start(self) -> Int {
 
 // When the guest last took a tick.
 spec fn Guest.last_tick(self) -> Int? { try (try @timer).ticks.last_delivery }
+
+spec fn Guest.is_in_gap(self) -> Bool {
+  @timer?.ticks.policy is some(:repay(min_gap))
+    and @last_tick() is some(last)
+    and @now - last < min_gap
+}
+
+spec fn Guest.is_in_spacing(self) -> Bool {
+  @catch_up_rate() is some(rate)
+    and @last_tick() is not none
+    and @now < (@scaled_spacing_start() + @period() * 100) / rate
+}
+
+// Whether the timer differs from before in nothing but its setting.
+spec fn Guest.same_account(self, before: Guest) -> Bool {
+  if @timer is some(timer) and before.timer is some(earlier) {
+    timer.ticks.same_account(earlier.ticks, @now)
+  }
+}
 
 // How long the timer has been periodic. The claims show that it is that, since it starts at 0 and
 // changes only in `advance_to`, by the time that passes while the timer is periodic.
