@@ -14,6 +14,7 @@ import ./core/bitmaps { Rank }
 import ./core/controller { Controller }
 import ./core/exits
 import ./core/lines { Lines }
+import ./core/nanos
 import ./core/slots
 import ./core/spacing { CatchUpRate }
 import ./core/ticks { Ticks }
@@ -522,8 +523,8 @@ pub type SlotCount = slots.SlotCount
 pub type State = controller.State
 pub type Outcome = controller.Outcome
 pub type ExitReason = exits.ExitReason
-pub type Nanos = ticks.Nanos
-pub type Period = ticks.Period
+pub type Nanos = nanos.Nanos
+pub type Period = nanos.Period
 pub type TickPolicy = ticks.TickPolicy
 pub type TickCount = ticks.TickCount
 pub type TickCounts = ticks.TickCounts

@@ -10,8 +10,8 @@ import ./bitmaps { Bitmaps, Rank }
 import ./exits { ExitReason, Exits }
 import ./handlers { Handlers }
 import ./lines { Lines, PriorityLimit }
+import ./nanos { Nanos }
 import ./slots { SlotCount, Slots }
-import ./ticks { Nanos }
 import ./trace { Event, Trace, TraceEntry }
 
 // A runnable guest is waiting for a processor, and one that's asleep is waiting for an interrupt.

@@ -1,6 +1,6 @@
 // How a catch-up rate spaces a timer's ticks.
 
-import ./ticks { Nanos, Period }
+import ./nanos { Nanos, Period }
 
 // How fast a guest's clock runs while it's repaid, as a percentage of its proper speed.
 pub type CatchUpRate = Int where 101 <= it <= 10_000
@@ -10,7 +10,9 @@ pub type CatchUpRate = Int where 101 <= it <= 10_000
 type ExactTime { nanos: Int, fraction: Fraction = 0 }
 type Fraction = Int where 0 <= it < 10_000
 
-// The spacing that a guest's next tick waits for.
+// The spacing that a guest's next tick waits for. The rules and the claims speak of its start,
+// which is what a new period leaves alone. It keeps its end for speed: that's what each tick waits
+// for and where the next spacing begins, so a tick takes one sum, where a start would take three.
 pub type Spacing {
   pub readonly rate: CatchUpRate,
   length: ExactTime,

@@ -1,6 +1,6 @@
 // A record of what happened to a guest's interrupts, kept in a ring so that it never allocates.
 import ./exits { ExitReason }
-import ./ticks { Nanos }
+import ./nanos { Nanos }
 
 // Each number is a line's, apart from the count in `lost`.
 pub type Event =
