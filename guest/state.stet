@@ -92,8 +92,8 @@ pub type Guest {
 
   // Every period that has passed is counted as a tick, and ticks elapse in no other way.
   claim if @timer is some(timer) {
-    timer.ticks.period_start <= @now
-      and timer.ticks.part(@now) <= @now - timer.ticks.period_start
+    timer.ticks.counted_to <= @now
+      and timer.ticks.part(@now) <= @now - timer.ticks.counted_to
       and timer.ticks.part(@now) < timer.ticks.period
   }
   claim every pub method except [advance_to, set_timer] {
