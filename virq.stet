@@ -453,7 +453,7 @@ pub fn Guest.total_exits(self) -> Int {
 pub fn Guest.timer_setting(self) -> TimerSetting? {
   claim never panics
 
-  @timer?.ticks.setting()
+  @timer?.ticks.setting
 }
 
 // These are all 0 for a guest with no timer.
