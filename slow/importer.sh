@@ -2,13 +2,7 @@
 # A program that imports the package can be released, even if a claim of its own rests on the
 # package's. Its release proves those again, without the proofs that are saved here.
 # It takes over a minute, so the gate doesn't run it. Run it from the project's top.
-set -e
-package=$PWD
-program=$(mktemp -d)
-trap 'rm -rf "$program"' EXIT
-cd "$program"
-stet new . tool empty
-stet add "$package" host/virq
+. test/setup.sh
 
 cat > src/main.stet <<'END'
 import host/virq { Config, Guest, Line, Timer }
@@ -38,4 +32,4 @@ fn main() {
 END
 
 stet release
-[ "$(out/main | tr '\n' ' ')" = "0 1 " ]
+expect_output "$(printf '0\n1')"

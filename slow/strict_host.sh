@@ -2,37 +2,36 @@
 # A host that says `must not panic` can be released, whether it makes one of the package's calls or
 # all of them. The package's own proofs don't show that, since a host's release proves it again.
 # It takes over a minute, so the gate doesn't run it. Run it from the project's top.
-set -e
-package=$PWD
-program=$(mktemp -d)
-trap 'rm -rf "$program"' EXIT
-cd "$program"
-stet new . tool empty
-stet add "$package" host/virq
+. test/setup.sh
 
 cat > src/main.stet <<'END'
 import host/virq { Config, Line, Timer }
 import ./strict
 
+// The number in an argument such as `limit=257`.
+fn given(name: Str) -> Int? {
+  for arg in Env.args() {
+    if arg.strip_prefix("{name}=") is some(digits) { return digits.to_int() }
+  }
+
+  none
+}
+
 fn main() {
-  numbers = Env.args().filter_map(arg => arg.to_int())
-  catch_up_rate = numbers.get(4).map(rate => rate)
+  line = given("line") else 1
+  limit = given("limit") else 256
+  time = given("time") else 0
+  period = given("period") else 1000
+  catch_up_rate = given("rate")
   config = Config {
     lines: [Line { priority: 0, trigger: :level }, Line { priority: 8 }],
     timer: Timer { line: 0, period: 1000, policy: :repay(250), catch_up_rate },
     trace_capacity: 64,
   }
 
-  Console.print(strict.run(config, numbers[0], numbers[1], numbers[2], numbers[3], 3000))
+  Console.print(strict.run(config, line, limit, time, period, 3000))
 }
 END
-
-# It takes a line, a limit, a one-shot's time and a period, and then what they should give. Last
-# comes the catch-up rate, if there is one.
-expect_output() {
-  output=$(out/main "$1" "$2" "$3" "$4" ${6-})
-  [ "$output" = "$5" ] || { echo "$1 $2 $3 $4 ${6-} gave: $output"; exit 1; }
-}
 
 cat > src/strict.stet <<'END'
 must not panic
@@ -47,8 +46,8 @@ pub fn run(config: Config, line: Int, _limit: Int, _time: Int, _period: Int, _no
 END
 
 stet release
-expect_output 1 0 0 1000 "held"
-expect_output 2 0 0 1000 "the guest has no line 2"
+expect_output "held" line=1
+expect_output "the guest has no line 2" line=2
 
 cat > src/strict.stet <<'END'
 must not panic
@@ -91,16 +90,18 @@ fn make_every_call(
 END
 
 stet release
-expect_output 1 256 0 1000 \
+last_time=4611686018427387903
+largest=9223372036854775807
+expect_output \
   "runnable [true, false, false] (2000, 2, 3250) (1000, periodic(1000)) (2, 8) [] resumed"
-expect_output 1 256 4611686018427387903 4611686018427387903 \
-  "asleep [false, false, false] (0, 0, 4611686018427387903) (0, periodic(4611686018427387903)) (2, 7) [] resumed"
-expect_output 1 256 -1 1000 "a time runs from 0 to below 2^62, so it can't be -1"
-expect_output 1 256 0 9223372036854775807 \
-  "a period runs from 1 to below 2^62, so it can't be 9223372036854775807"
-expect_output 1 256 0 250 "a period of 250 isn't longer than the minimum gap"
-expect_output 1 257 0 1000 "a priority limit runs from 0 to 256, so it can't be 257"
-expect_output 9223372036854775807 0 0 1000 "the guest has no line 9223372036854775807"
-expect_output 1 256 0 1000 \
-  "runnable [true, false, false] (2000, 2, 3500) (1000, periodic(1000)) (2, 8) [] resumed" 200
-expect_output 1 256 0 1000 "a catch-up rate has to be from 101 to 10,000 percent" 9223372036854775807
+expect_output \
+  "runnable [true, false, false] (2000, 2, 3500) (1000, periodic(1000)) (2, 8) [] resumed" rate=200
+expect_output \
+  "asleep [false, false, false] (0, 0, $last_time) (0, periodic($last_time)) (2, 7) [] resumed" \
+  time=$last_time period=$last_time
+expect_output "a time runs from 0 to below 2^62, so it can't be -1" time=-1
+expect_output "a period runs from 1 to below 2^62, so it can't be $largest" period=$largest
+expect_output "a period of 250 isn't longer than the minimum gap" period=250
+expect_output "a priority limit runs from 0 to 256, so it can't be 257" limit=257
+expect_output "the guest has no line $largest" line=$largest limit=0
+expect_output "a catch-up rate has to be from 101 to 10,000 percent" rate=$largest

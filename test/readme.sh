@@ -1,12 +1,6 @@
 #!/bin/sh
 # Each example in README.md prints the output that's shown below it, and ends under either policy.
-set -e
-package=$PWD
-program=$(mktemp -d)
-trap 'rm -rf "$program"' EXIT
-cd "$program"
-stet new . tool empty
-stet add "$package" host/virq
+. test/setup.sh
 
 # Prints one of README.md's code blocks, given its language and its place among those, from 1.
 block() {
