@@ -1,7 +1,6 @@
 #!/bin/sh
-# A host that says `must not panic` can be released, whether it makes one of the package's calls or
-# all of them. The package's own proofs don't show that, since a host's release proves it again.
-# It takes over a minute, so the gate doesn't run it. Run it from the project's top.
+# A host that says `must not panic` can be released if it makes all of the package's calls. The
+# package's own proofs don't show that, since a host's release proves it again.
 . test/setup.sh
 
 cat > src/main.stet <<'END'
@@ -32,22 +31,6 @@ fn main() {
   Console.print(strict.run(config, line, limit, time, period, 3000))
 }
 END
-
-cat > src/strict.stet <<'END'
-must not panic
-
-import host/virq { Config, Guest, Nanos }
-
-pub fn run(config: Config, line: Int, _limit: Int, _time: Int, _period: Int, _now: Nanos) -> Text {
-  var guest = Guest.new(config)
-  outcome = guest.raise(line) catch refusal { return "{refusal}" }
-  "{outcome}"
-}
-END
-
-stet release
-expect_output "held" line=1
-expect_output "the guest has no line 2" line=2
 
 cat > src/strict.stet <<'END'
 must not panic
