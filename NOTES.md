@@ -17,6 +17,7 @@ None.
 11. A guest that's behind is offered its ticks at its declared catch-up rate, whatever period it has set, unless that would break rule 5.
 12. A guest that keeps one period, and takes every tick less than that period minus its gap after it's offered, is never owed more than two ticks, whatever its rate. A tick counts as offered from its deadline, however late the host gives the time.
 13. From any tick to any later one, whatever periods are set, the clock gains less than the earlier tick's period plus what the rate allows in that time and one more nanosecond. That nanosecond is the host's, so the rate applies to it too.
+14. A host that says `must not panic` can be released. So no function in the package has a `proved require`, as the top of virq.stet explains.
 
 ## Other rules
 - A new guest is runnable, with nothing pending or masked, and its first tick elapses one period after its `start`, unless its timer starts stopped.

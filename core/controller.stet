@@ -2,10 +2,6 @@
 //
 // A step may leave the slots or the guest's state out of date, for a later one to mend. That's why
 // the steps aren't methods of Guest, whose claims have to hold whenever one of those is called.
-//
-// No function in this package has a `proved require`. Every program that imports it would have to
-// prove one on a `pub` function again, and one on any function can keep a host that says
-// `must not panic` from being released. A plain `require` does neither, and is still proved here.
 import ./bitmaps { Bitmaps, Rank }
 import ./exits { ExitReason, Exits }
 import ./handlers { Handlers }
